@@ -1,0 +1,64 @@
+// Email addresses, and the one spelling by which rules compare them.
+import smtp
+import unicode
+
+// SMTP can't carry a longer address (RFC 5321, section 4.5.3.1.3).
+const max_address_bytes = 254
+
+const local_punctuation = ascii_set(".!#$%&'*+-/=?^_`\{|}~")
+
+// A domain in lower-case ASCII. An international one is in its xn-- form.
+pub type Domain { pub readonly ascii: Text }
+
+// An address in its canonical spelling. Two addresses mean the same if their names are equal.
+pub type Name { pub readonly local: Text, pub readonly domain: Domain }
+
+// An address as somebody wrote it. The spelling is kept because another server may care about it.
+pub type Address { pub readonly spelling: Text, pub readonly name: Name }
+
+pub Domain is Equal
+pub Name is Equal
+pub Address is Equal
+
+pub Domain is Shown {
+  fn text(self) -> Text { @ascii }
+}
+
+pub Name is Shown {
+  fn text(self) -> Text { "{@local}@{@domain}" }
+}
+
+pub Address is Shown {
+  fn text(self) -> Text { @spelling }
+}
+
+pub fn Domain.parse(text: Str) -> Domain? {
+  // smtp only reads a domain as part of an address.
+  address = try smtp.Address.parse_international("x@{text}")
+  converted = address.with_ascii_domain()
+  ascii = try converted.as_str().strip_prefix("x@")
+
+  // A domain with no ASCII form could look like a hosted one and still escape its rules.
+  if not ascii.is_ascii() { return none }
+  Domain { ascii: ascii.lower_ascii() }
+}
+
+// Reads a bare address such as ann+news@example.com. Display names, angle brackets and quoted
+// local parts are refused.
+pub fn Address.parse(text: Str) -> Address? {
+  if text.size > max_address_bytes { return none }
+  (local, domain_text) = text.cut('@')
+  domain = try Domain.parse(try domain_text)
+  if local.is_empty() or not local.char_list().all(is_local_char) { return none }
+  Address { spelling: text, name: Name { local: fold(local), domain } }
+}
+
+fn is_local_char(c: Char) -> Bool {
+  if Int(c) >= 128 { return unicode.is_printable(c) and not c.is_space() }
+  byte = u8(Int(c))
+  byte.is_letter() or byte.is_digit() or local_punctuation.has(byte)
+}
+
+// Ignores case, and how an accent was typed. Full folding would also make straße into strasse,
+// which may be someone else.
+fn fold(local: Str) -> Text { unicode.nfc(unicode.fold_simple(unicode.nfc(local))) }
