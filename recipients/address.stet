@@ -53,6 +53,13 @@ pub fn Address.parse(text: Str) -> Address? {
   Address { spelling: text, name: Name { local: fold(local), domain } }
 }
 
+// Takes off the tag that begins with the plus sign at byte `at`.
+internal fn Name.before_plus(self, at: Size) -> Name {
+  require at < @local.size and @local[at] == '+'
+
+  Name { local: @local[..at], domain: @domain }
+}
+
 fn is_local_char(c: Char) -> Bool {
   if Int(c) >= 128 { return unicode.is_printable(c) and not c.is_space() }
   byte = u8(Int(c))

@@ -1,0 +1,15 @@
+// Short ways for tests to write addresses.
+import ./address { Address, Domain, Name }
+
+// A bare name is at example.com.
+pub fn address_of(text: Str) -> Address {
+  Address.parse(if text.has('@') { "{text}" } else { "{text}@example.com" })
+    else panic("a test's address is valid")
+}
+
+// The addresses are separated by spaces.
+pub fn addresses_of(text: Str) -> List<Address> { text.words().map(word => address_of(word)) }
+
+pub fn name_of(text: Str) -> Name { address_of(text).name }
+
+pub fn domain_of(text: Str) -> Domain { Domain.parse(text) else panic("a test's domain is valid") }

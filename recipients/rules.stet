@@ -1,0 +1,172 @@
+// The administrator's rules, and the order in which they apply to one address.
+import ./address { Address, Domain, Name }
+
+// A rule with no targets would make mail vanish.
+type Targets = List<Address> where not it.is_empty()
+
+// What a known name is. A forward belongs to a real mailbox.
+type Entry = mailbox | forward(Targets) | alias(Targets)
+
+pub type Rules { domains: Set<Domain>, names: Map<Name, Entry>, catchalls: Map<Domain, Targets> }
+
+// A place that mail can be on its way. The first three are rules, and the others are ends.
+pub type Step =
+  | alias(Name)
+  | forward(Name)
+  | catchall(Domain)
+  | mailbox(Name)
+  | remote(Address)
+  | unknown(Name)
+
+pub Step is Shown {
+  fn text(self) -> Text {
+    match self {
+      :alias(name) => "alias {name}"
+      :forward(name) => "forward {name}"
+      :catchall(domain) => "catchall {domain}"
+      :mailbox(name) => "mailbox {name}"
+      :remote(address) => "remote {address}"
+      :unknown(name) => "unknown {name}"
+    }
+  }
+}
+
+// Why a rule can't be added. A rule that's refused changes nothing.
+pub type Refusal =
+  | not_hosted(Domain)
+  | not_a_mailbox(Name)
+  | already_a_mailbox(Name)
+  | already_an_alias(Name)
+  | already_forwarded(Name)
+  | already_has_catchall(Domain)
+  | no_targets
+
+pub Refusal is Shown {
+  fn text(self) -> Text {
+    match self {
+      :not_hosted(domain) => "{domain} isn't declared as a domain"
+      :not_a_mailbox(name) => "{name} isn't a mailbox, so it can't have a forward"
+      :already_a_mailbox(name) => "{name} is a mailbox, so use a forward to redirect it"
+      :already_an_alias(name) => "{name} is already an alias"
+      :already_forwarded(name) => "{name} already has a forward"
+      :already_has_catchall(domain) => "{domain} already has a catchall"
+      :no_targets => "a rule needs at least one address to send to"
+    }
+  }
+}
+
+pub fn Rules.new() -> Rules { Rules { domains: Set(), names: Map(), catchalls: Map() } }
+
+// Says that this server hosts a domain. Add it before its other rules.
+pub fn Rules.add_domain(edit self, domain: Domain) { @domains.add(domain) }
+
+// Adding a mailbox a second time does nothing.
+pub fn Rules.add_mailbox(edit self, name: Name) fails Refusal {
+  claim if fails { identical(self, old self) }
+
+  @check_hosted(name.domain)
+  if @names.get(name) is some(:alias(_)) { fail Refusal.already_an_alias(name) }
+  if not @names.has(name) { @names[name] = :mailbox }
+}
+
+pub fn Rules.add_alias(edit self, name: Name, targets: [Address]) fails Refusal {
+  claim if fails { identical(self, old self) }
+
+  @check_hosted(name.domain)
+  if @names.get(name) is some(:alias(_)) { fail Refusal.already_an_alias(name) }
+  if @names.has(name) { fail Refusal.already_a_mailbox(name) }
+  @names[name] = :alias(checked_targets(targets))
+}
+
+// Redirects a mailbox that has been added. To keep a copy, put the mailbox among the targets.
+pub fn Rules.add_forward(edit self, name: Name, targets: [Address]) fails Refusal {
+  claim if fails { identical(self, old self) }
+
+  @check_hosted(name.domain)
+  if @names.get(name) is some(:forward(_)) { fail Refusal.already_forwarded(name) }
+  if @names.get(name) is not some(:mailbox) { fail Refusal.not_a_mailbox(name) }
+  @names[name] = :forward(checked_targets(targets))
+}
+
+pub fn Rules.add_catchall(edit self, domain: Domain, targets: [Address]) fails Refusal {
+  claim if fails { identical(self, old self) }
+
+  @check_hosted(domain)
+  if @catchalls.has(domain) { fail Refusal.already_has_catchall(domain) }
+  @catchalls[domain] = checked_targets(targets)
+}
+
+fn Rules.check_hosted(self, domain: Domain) {
+  if not @domains.has(domain) { fail Refusal.not_hosted(domain) }
+}
+
+fn checked_targets(targets: [Address]) -> Targets {
+  Targets.of(copy targets) else fail Refusal.no_targets
+}
+
+// Returns the first step that mail for an address takes. The first of these decides:
+// 1. The known name that it's meant for: its forward if it has one, or else its mailbox or alias.
+// 2. The domain's catchall.
+// 3. It's unknown if the domain is hosted here, and otherwise remote.
+pub fn Rules.lookup(self, address: Address) -> Step {
+  spec domain_of_address = address.name.domain
+  spec is_known = any known, _ in @names { is_meant_for(address.name, known) }
+
+  // A catchall never takes mail meant for a known name, tagged or not. It takes all the rest.
+  claim (result is :catchall(_)) == (not is_known and @catchalls.has(domain_of_address))
+  claim match result {
+    :forward(name) => @is_best_match(address.name, name) and @names.get(name) is some(:forward(_))
+    :mailbox(name) => @is_best_match(address.name, name) and @names.get(name) is some(:mailbox)
+    :alias(name) => @is_best_match(address.name, name) and @names.get(name) is some(:alias(_))
+    :catchall(domain) => domain == domain_of_address
+    :unknown(name) => name == address.name and not is_known and @domains.has(domain_of_address)
+    :remote(same) => same == address and not is_known and not @domains.has(domain_of_address)
+  }
+
+  if @known_name(address.name) is some(name) {
+    return match @names[name] {
+      :forward(_) => :forward(name)
+      :mailbox => :mailbox(name)
+      :alias(_) => :alias(name)
+    }
+  }
+
+  domain = address.name.domain
+  if @catchalls.has(domain) { return :catchall(domain) }
+  if @domains.has(domain) { :unknown(address.name) } else { :remote(address) }
+}
+
+// Returns the longest known name that `name` is, or adds a tag to. Each plus sign is tried, since
+// a known name such as c++ may have some of its own.
+fn Rules.known_name(self, name: Name) -> Name? {
+  claim match result {
+    some(known) => @is_best_match(name, known)
+    none => every known, _ in @names { not is_meant_for(name, known) }
+  }
+
+  if @names.has(name) { return name }
+  for at in reverse 0..name.local.size {
+    invariant every known, _ in @names {
+      if is_meant_for(name, known) { known.local.size < at }
+    }
+
+    if name.local[at] == '+' {
+      untagged = name.before_plus(at)
+      if @names.has(untagged) { return untagged }
+    }
+  }
+
+  none
+}
+
+// Whether `name` is `known` itself, or `known` followed by a plus sign and any tag.
+spec fn is_meant_for(name: Name, known: Name) -> Bool {
+  name.domain == known.domain
+    and (name.local == known.local or (known.local.bytes + ['+']).is_prefix_of(name.local.bytes))
+}
+
+spec fn Rules.is_best_match(self, name: Name, best: Name) -> Bool {
+  @names.has(best) and is_meant_for(name, best) and every known, _ in @names {
+    if is_meant_for(name, known) { known.local.size <= best.local.size }
+  }
+}

@@ -1,0 +1,73 @@
+import ./helpers { address_of, addresses_of, domain_of, name_of }
+
+fn office() -> Rules {
+  var rules = Rules.new()
+  for domain in ["example.com", "strict.example"] { rules.add_domain(domain_of(domain)) }
+  for name in ["ann", "bob", "cy@strict.example"] { rules.add_mailbox(name_of(name)) }
+  for name in ["team", "ann+work", "c++"] { rules.add_alias(name_of(name), addresses_of("bob")) }
+  rules.add_forward(name_of("bob"), addresses_of("bob@far.example"))
+  rules.add_catchall(domain_of("example.com"), addresses_of("ann"))
+  rules
+}
+
+fn first_step(text: Str) -> Text { "{office().lookup(address_of(text))}" }
+
+test "a known name goes to its own rule, and a forward comes before its mailbox" {
+  expect first_step("ann") == "mailbox ann@example.com"
+  expect first_step("bob") == "forward bob@example.com"
+  expect first_step("TEAM@Example.com") == "alias team@example.com"
+}
+
+test "a tagged name goes where the name does, and not to the catchall" {
+  tag = each("+news", "+", "++", "+a+b", "+bob", "+É")
+  expect first_step("Ann{tag}") == "mailbox ann@example.com"
+  expect first_step("bob{tag}") == "forward bob@example.com"
+  expect first_step("team{tag}") == "alias team@example.com"
+  expect first_step("c++{tag}") == "alias c++@example.com"
+}
+
+test "the longest known name wins" {
+  expect first_step("ann+work") == "alias ann+work@example.com"
+  expect first_step("ann+work+urgent") == "alias ann+work@example.com"
+  expect first_step("ann+workshop") == "mailbox ann@example.com"
+}
+
+test "a catchall takes only its own domain's unknown names" {
+  expect first_step(each("anne", "an+n", "+ann", "c+", "cy")) == "catchall example.com"
+  expect first_step("ann+x@strict.example") == "unknown ann+x@strict.example"
+  expect first_step("Ann+X@sub.example.com") == "remote Ann+X@sub.example.com"
+}
+
+test "a rule needs a hosted domain" {
+  var rules = office()
+  far = name_of("ann@far.example")
+  expect rules.add_mailbox(far) fails :not_hosted(_)
+  expect rules.add_alias(far, addresses_of("ann")) fails :not_hosted(_)
+  expect rules.add_forward(far, addresses_of("ann")) fails :not_hosted(_)
+  expect rules.add_catchall(far.domain, addresses_of("ann")) fails :not_hosted(_)
+}
+
+test "a rule can't replace another" {
+  var rules = office()
+  targets = addresses_of("x@far.example")
+  expect rules.add_alias(name_of(each("ann", "bob")), targets) fails :already_a_mailbox(_)
+  expect rules.add_alias(name_of("Team"), targets) fails :already_an_alias(_)
+  expect rules.add_mailbox(name_of("team")) fails :already_an_alias(_)
+  expect rules.add_forward(name_of("bob"), targets) fails :already_forwarded(_)
+  expect rules.add_catchall(domain_of("example.com"), targets) fails :already_has_catchall(_)
+  rules.add_mailbox(name_of("bob"))
+  expect rules == office()
+}
+
+test "only a mailbox can have a forward" {
+  var rules = office()
+  name = name_of(each("team", "nobody", "ann+news"))
+  expect rules.add_forward(name, addresses_of("bob")) fails :not_a_mailbox(_)
+}
+
+test "a rule needs a target" {
+  var rules = office()
+  expect rules.add_alias(name_of("void"), []) fails :no_targets
+  expect rules.add_forward(name_of("ann"), []) fails :no_targets
+  expect rules.add_catchall(domain_of("strict.example"), []) fails :no_targets
+}
