@@ -159,6 +159,26 @@ fn Rules.known_name(self, name: Name) -> Name? {
   none
 }
 
+// Returns the steps that a rule sends mail to, or nothing for an end. A forward that names its own
+// mailbox delivers there, and doesn't run again.
+internal fn Rules.next_steps(self, step: Step) -> List<Step> {
+  @targets_of(step).map(target => {
+    next = @lookup(target)
+    if next == step and step is :forward(name) { :mailbox(name) } else { next }
+  })
+}
+
+fn Rules.targets_of(self, step: Step) -> [Address] {
+  match step {
+    :alias(name) => if @names.get(name) is some(:alias(targets)) { return targets }
+    :forward(name) => if @names.get(name) is some(:forward(targets)) { return targets }
+    :catchall(domain) => if @catchalls.get(domain) is some(targets) { return targets }
+    :mailbox(_) | :remote(_) | :unknown(_) => {}
+  }
+
+  []
+}
+
 // Whether `name` is `known` itself, or `known` followed by a plus sign and any tag.
 spec fn is_meant_for(name: Name, known: Name) -> Bool {
   name.domain == known.domain

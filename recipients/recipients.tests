@@ -1,0 +1,73 @@
+import ./helpers { address_of, addresses_of, domain_of, name_of }
+
+// Hosts example.com, with the mailboxes ann, bob and cy.
+fn office() -> Rules {
+  var rules = Rules.new()
+  rules.add_domain(domain_of("example.com"))
+  for name in ["ann", "bob", "cy"] { rules.add_mailbox(name_of(name)) }
+  rules
+}
+
+fn alias(edit rules: Rules, name: Str, targets: Str) {
+  rules.add_alias(name_of(name), addresses_of(targets))
+}
+
+fn forward(edit rules: Rules, name: Str, targets: Str) {
+  rules.add_forward(name_of(name), addresses_of(targets))
+}
+
+// Describes the whole expansion in one line, leaving out example.com.
+fn outcome(rules: Rules, address: Str) -> Text {
+  expansion = expand_partial(rules, address_of(address))
+  parts = expansion.destinations.map(destination => "{destination}")
+    + expansion.unknown.map(name => "unknown {name}")
+  parts.join(", ").replace("@example.com", "")
+}
+
+test "an address with no rule is a mailbox, remote or unknown" {
+  expect outcome(office(), "Ann+news") == "mailbox ann"
+  expect outcome(office(), "Dee+X@far.example") == "remote Dee+X@far.example"
+  expect outcome(office(), "dee") == "unknown dee"
+}
+
+test "aliases, forwards, tags and catchalls lead into one another" {
+  var rules = office()
+  rules.add_catchall(domain_of("example.com"), addresses_of("team+lost"))
+  alias(edit rules, "team", "bob+team ann")
+  forward(edit rules, "bob", "bob@far.example")
+  expect outcome(rules, "anybody") == "mailbox ann, remote bob@far.example"
+}
+
+test "a destination appears once, however many routes and spellings reach it" {
+  var rules = office()
+  alias(edit rules, "all", "sales support ANN ann+all Dee@far.example")
+  alias(edit rules, "sales", "ann bob dee@FAR.example ghost")
+  alias(edit rules, "support", "sales bob+help ghost")
+  expect outcome(rules, "all") == "mailbox ann, remote Dee@far.example, mailbox bob, unknown ghost"
+}
+
+test "only another server knows what its tags mean" {
+  var rules = office()
+  alias(edit rules, "both", "dee+a@far.example dee+b@far.example")
+  expect outcome(rules, "both+c") == "remote dee+a@far.example, remote dee+b@far.example"
+}
+
+test "a mailbox that forwards to itself keeps a copy" {
+  var rules = office()
+  forward(edit rules, "ann", "{each("ann", "ANN", "ann+kept")} bob")
+  forward(edit rules, "cy", "cy")
+  expect outcome(rules, each("ann", "ann+news")) == "mailbox ann, mailbox bob"
+  expect outcome(rules, "cy") == "mailbox cy"
+}
+
+test "routes that double at each level don't multiply the work" {
+  var rules = office()
+  for level in 0..100 {
+    for side in ["a", "b"] {
+      alias(edit rules, "{side}{level}", "a{level + 1} b{level + 1}")
+    }
+  }
+
+  for side in ["a", "b"] { alias(edit rules, "{side}100", "ann") }
+  expect outcome(rules, "a0") == "mailbox ann"
+}
