@@ -4,6 +4,7 @@ pub module
 
 import graph
 import ./address as addresses
+import ./circles
 import ./rules as rule_set
 
 pub type Address = addresses.Address
@@ -32,14 +33,46 @@ pub Destination is Shown {
   }
 }
 
+// A circle of rules on which nobody keeps a copy. Each sends to the next, and the last to the
+// first.
+pub data Loop { path: List<Step> } where not path.is_empty()
+
+pub Loop is Shown {
+  fn text(self) -> Text { (@path + [@path[0]]).map(step => "{step}").join(" -> ") }
+}
+
 // All that becomes of mail for one address. `unknown` has the names at hosted domains that it
 // reaches and no rule takes.
-pub data Expansion { destinations: List<Destination>, unknown: List<Name> }
+pub data Expansion { destinations: List<Destination>, loops: List<Loop>, unknown: List<Name> }
 
-// Returns the destinations that can be reached, nearest first, along with whatever went wrong.
+pub fn Expansion.is_complete(self) -> Bool { @loops.is_empty() and @unknown.is_empty() }
+
+// Some of the mail can't be delivered. `expansion` says why, and who can still get it.
+pub data Incomplete { expansion: Expansion }
+
+pub Incomplete is Shown {
+  fn text(self) -> Text {
+    loops = @expansion.loops.map(found => "loop {found}")
+    (loops + @expansion.unknown.map(name => "unknown {name}")).join("; ")
+  }
+}
+
+// Returns where mail for an address goes, nearest first. It fails if any route ends in a loop or
+// at an unknown name.
+pub fn expand(rules: Rules, address: Address) -> List<Destination> fails Incomplete {
+  expansion = expand_partial(rules, address)
+  if not expansion.is_complete() { fail Incomplete { expansion } }
+  expansion.destinations
+}
+
+// Like `expand`, but returns what went wrong beside the destinations that can still be reached.
 pub fn expand_partial(rules: Rules, address: Address) -> Expansion {
   steps = reached_steps(rules, address)
-  Expansion { destinations: destinations_among(steps.keys()), unknown: unknown_among(steps.keys()) }
+  Expansion {
+    destinations: destinations_among(steps.keys()),
+    loops: loops_among(rules, steps),
+    unknown: unknown_among(steps.keys()),
+  }
 }
 
 // Visits each step once, so that neither a loop nor many routes to one step can multiply the work.
@@ -68,4 +101,18 @@ fn destination_at(step: Step) -> Destination? {
 
 fn unknown_among(steps: [Step]) -> List<Name> {
   steps.filter_map(step => if step is :unknown(name) { name } else { none })
+}
+
+// `steps` has to include every step that one of them leads to.
+fn loops_among(rules: Rules, steps: Set<Step>) -> List<Loop> {
+  nodes = steps.keys()
+  edges = nodes.map(step => passing_edges(rules, steps, step))
+  circles.find_circles(edges).map(circle => Loop { path: circle.map(node => nodes[node]) })
+}
+
+// Returns the positions in `steps` that a step just passes mail to. A mailbox that keeps a copy has
+// none, so no circle through it counts as a loop.
+fn passing_edges(rules: Rules, steps: Set<Step>, step: Step) -> List<Int> {
+  if rules.keeps_copy(step) { return [] }
+  rules.next_steps(step).map(next => steps.position(next) else panic("every next step is reached"))
 }

@@ -20,6 +20,7 @@ fn forward(edit rules: Rules, name: Str, targets: Str) {
 fn outcome(rules: Rules, address: Str) -> Text {
   expansion = expand_partial(rules, address_of(address))
   parts = expansion.destinations.map(destination => "{destination}")
+    + expansion.loops.map(found => "loop {found}")
     + expansion.unknown.map(name => "unknown {name}")
   parts.join(", ").replace("@example.com", "")
 }
@@ -70,4 +71,69 @@ test "routes that double at each level don't multiply the work" {
 
   for side in ["a", "b"] { alias(edit rules, "{side}100", "ann") }
   expect outcome(rules, "a0") == "mailbox ann"
+}
+
+test "a circle that just passes mail around is a loop, with its path" {
+  var rules = office()
+  alias(edit rules, "entry", "ann")
+  forward(edit rules, "ann", "team+x")
+  alias(edit rules, "team", "bob")
+  forward(edit rules, "bob", "ANN")
+  expect outcome(rules, "entry") == "loop forward ann -> alias team -> forward bob -> forward ann"
+  expect outcome(rules, "bob+x") == "loop forward bob -> forward ann -> alias team -> forward bob"
+  expect outcome(rules, "cy") == "mailbox cy"
+}
+
+test "an alias that names itself has no mailbox to keep a copy in" {
+  var rules = office()
+  alias(edit rules, "team", "{each("team", "team+x")} ann")
+  expect outcome(rules, "team") == "mailbox ann, loop alias team -> alias team"
+}
+
+test "a catchall that sends to an unknown name of its own is a loop" {
+  var rules = office()
+  rules.add_catchall(domain_of("example.com"), addresses_of("ghost"))
+  expect outcome(rules, "dee") == "loop catchall example.com -> catchall example.com"
+}
+
+test "a circle on which somebody keeps a copy isn't a loop" {
+  var rules = office()
+  forward(edit rules, "ann", "ann bob cy")
+  forward(edit rules, "bob", "bob ann")
+  forward(edit rules, "cy", "ann")
+  expect outcome(rules, each("ann", "cy")) == "mailbox ann, mailbox bob"
+  expect outcome(rules, "bob") == "mailbox bob, mailbox ann"
+}
+
+test "a kept copy doesn't hide a loop behind it" {
+  var rules = office()
+  forward(edit rules, "ann", "ann bob")
+  forward(edit rules, "bob", "ann cy")
+  forward(edit rules, "cy", "bob")
+  expect outcome(rules, "ann") == "mailbox ann, loop forward bob -> forward cy -> forward bob"
+}
+
+test "a forward that comes back through an alias isn't a kept copy" {
+  var rules = office()
+  forward(edit rules, "ann", "team")
+  alias(edit rules, "team", "ann bob")
+  expect outcome(rules, "ann") == "mailbox bob, loop forward ann -> alias team -> forward ann"
+}
+
+test "expand fails unless every route delivers, and still says who can be reached" {
+  var rules = office()
+  alias(edit rules, "good", "ann")
+  alias(edit rules, "stale", "ann ghost")
+  alias(edit rules, "echo", "echo ann")
+  ann: List<Destination> = [:mailbox(name_of("ann"))]
+  expect expand(rules, address_of("good")) == ann
+  expect expand(rules, address_of(each("stale", "echo"))) fails Incomplete { expansion }
+    and expansion.destinations == ann
+}
+
+test "the failure's message has each problem" {
+  var rules = office()
+  alias(edit rules, "a", "a ghost")
+  expect expand(rules, address_of("a")) fails problem
+    and "{problem}" == "loop alias a@example.com -> alias a@example.com; unknown ghost@example.com"
 }

@@ -168,6 +168,11 @@ internal fn Rules.next_steps(self, step: Step) -> List<Step> {
   })
 }
 
+// Whether a step is the forward of a mailbox that sends to itself.
+internal fn Rules.keeps_copy(self, step: Step) -> Bool {
+  step is :forward(name) and @next_steps(step).has(:mailbox(name))
+}
+
 fn Rules.targets_of(self, step: Step) -> [Address] {
   match step {
     :alias(name) => if @names.get(name) is some(:alias(targets)) { return targets }
