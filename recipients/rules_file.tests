@@ -1,0 +1,71 @@
+import ./helpers { addresses_of, domain_of, name_of }
+
+const sample = """
+  domain   example.com
+  mailbox  ann@example.com
+  forward  ann@example.com  -> ann@example.com, ann@home.example  # keeps a copy
+  alias    team@example.com -> ann@example.com,b#b@far.example cy@far.example
+
+  #alias old@example.com -> ann@example.com
+  catchall Example.COM      -> team@example.com  # ask ann@example.com
+  """
+
+fn sample_rules() -> Rules {
+  var rules = Rules.new()
+  rules.add_domain(domain_of("example.com"))
+  rules.add_mailbox(name_of("ann"))
+  rules.add_forward(name_of("ann"), addresses_of("ann ann@home.example"))
+  rules.add_alias(name_of("team"), addresses_of("ann b#b@far.example cy@far.example"))
+  rules.add_catchall(domain_of("example.com"), addresses_of("team"))
+  rules
+}
+
+// Returns the message for lines that follow the two that host a@x.test.
+fn complaint(lines: Str) -> Text {
+  _ = parse("domain x.test\nmailbox a@x.test\n{lines}") catch bad_line { return "{bad_line}" }
+  "accepted"
+}
+
+test "each kind of rule is read, and comments aren't" {
+  expect parse(sample) == sample_rules()
+  expect parse("") == Rules.new()
+}
+
+test "tabs, Windows line endings and a byte-order mark make no difference" {
+  expect parse("\u{feff}{sample.replace("\n", "\r\n").replace(" ", "\t")}") == sample_rules()
+}
+
+test "the order of the lines makes no difference" (swaps: List<(u8, u8)>) {
+  var lines = sample.lines()
+  for (a, b) in swaps { lines.swap(Int(a) % lines.size, Int(b) % lines.size) }
+  expect parse(lines.join("\n")) == sample_rules()
+}
+
+test "a line that can't be read is named" {
+  expect complaint("\nAlias b@x.test -> a@x.test")
+    == "line 4: 'Alias' isn't domain, mailbox, forward, alias or catchall"
+  expect complaint("alias b@x.test a@x.test") == "line 3: expected 'alias ADDRESS -> ADDRESS, ...'"
+  expect complaint("mailbox b@x.test c@x.test") == "line 3: expected 'mailbox ADDRESS'"
+  expect complaint("domain") == "line 3: expected 'domain DOMAIN'"
+  expect complaint("alias b@x.test -> a") == "line 3: 'a' isn't an email address"
+  expect complaint("catchall @x.test -> a@x.test") == "line 3: '@x.test' isn't a domain"
+  expect complaint("alias b@x.test -> a@x.test, #c@x.test")
+    == "line 3: '#c@x.test' could be an address; to make it a comment, write '# '"
+}
+
+test "a rule that's refused is named by its own line" {
+  expect complaint("mailbox a@y.test") == "line 3: y.test isn't declared as a domain"
+  expect complaint("alias b@x.test ->") == "line 3: a rule needs at least one address to send to"
+  expect complaint("forward b@x.test -> a@x.test")
+    == "line 3: b@x.test isn't a mailbox, so it can't have a forward"
+  expect complaint("alias b@x.test -> a@x.test\nmailbox B@x.test")
+    == "line 3: b@x.test is a mailbox, so use a forward to redirect it"
+  expect complaint("alias b@x.test -> a@x.test\nalias b@x.test -> a@x.test")
+    == "line 4: b@x.test is already an alias"
+}
+
+test "damaged text is read or refused, with a line that exists" (position: u16, inserted: Text) {
+  at = Int(position) % sample.size
+  text = "{sample[..at]}{inserted}{sample[at + 1..]}"
+  _ = parse(text) catch bad_line { expect 1 <= bad_line.number <= text.lines().size }
+}
