@@ -1,0 +1,58 @@
+// These tests run the real main on a simulated machine.
+import server/scenarios { CommandResult, run_command, start_command }
+
+const rules = """
+  domain x.test
+  mailbox ann@x.test
+  forward ann@x.test -> ann@x.test, Ann@far.test
+  alias a@x.test -> b@x.test, ann@x.test, ghost@x.test
+  alias b@x.test -> a@x.test
+  """
+
+const ann_lines = "  mailbox ann@x.test\n  remote Ann@far.test\n"
+
+fn with_tool(scene: fn()) {
+  files: [(Str, [u8])] = [("rules", rules), ("bad", "domain x.test\nmailbox ann\u{1b}[2J")]
+  scenarios.run(main, autostart: false, files: files, scene)
+}
+
+fn refusal(message: Str) -> CommandResult {
+  CommandResult { exit_code: 2, stderr: "expand-recipients: {message}\n" }
+}
+
+test "each address is followed by its destinations" with scenarios {
+  with_tool(() => {
+    expect run_command("rules ANN+x@x.test bo@far.test")
+      == CommandResult { stdout: "ANN+x@x.test\n{ann_lines}bo@far.test\n  remote bo@far.test\n" }
+  })
+}
+
+test "a loop or an unknown name exits with 1, after all the addresses" with scenarios {
+  with_tool(() => {
+    problems = "  loop alias a@x.test -> alias b@x.test -> alias a@x.test\n  unknown ghost@x.test\n"
+    expect run_command("rules a@x.test ann@x.test") == CommandResult {
+      exit_code: 1,
+      stdout: "a@x.test\n{ann_lines}{problems}ann@x.test\n{ann_lines}",
+    }
+
+    expect run_command("rules cy@x.test")
+      == CommandResult { exit_code: 1, stdout: "cy@x.test\n  unknown cy@x.test\n" }
+  })
+}
+
+test "bad input exits with 2, and nothing is expanded" with scenarios {
+  with_tool(() => {
+    expect run_command("rules ann@x.test ann") == refusal("'ann' isn't an email address")
+    expect run_command("none ann@x.test") == refusal("\"none\": no such file or folder")
+    expect run_command("bad ann@x.test") == refusal("line 2: 'ann\\x1b[2J' isn't an email address")
+    expect run_command("rules").exit_code == 2
+  })
+}
+
+test "output that's lost exits with 3" with scenarios {
+  with_tool(() => {
+    process = start_command("rules ann@x.test")
+    process.close_output()
+    expect process.wait_for_exit(1m) == 3
+  })
+}

@@ -1,0 +1,45 @@
+#!/bin/sh
+# Runs the built program, $PROGRAM, on rules that are long, wide and tangled.
+set -eu
+
+n=100000
+
+# Expands r0@x.test by the rules that an awk program prints, and checks the exit code.
+expand() {
+  { echo 'domain x.test'; awk -v n=$n "BEGIN { $2 }"; } > rules
+  code=0
+  "$PROGRAM" rules r0@x.test > out || code=$?
+  [ "$code" = "$1" ] || { echo "expected exit code $1, but got $code"; exit 1; }
+}
+
+expect_count() {
+  count=$(grep -o -- "$2" out | wc -l)
+  [ "$count" -eq "$1" ] || { echo "expected $1 of '$2', but got $count"; exit 1; }
+}
+
+echo 'a long chain'
+expand 0 'for (i = 0; i < n; i++) print "alias r" i "@x.test -> r" i + 1 "+tag@x.test"
+  print "mailbox r" n "@x.test"'
+printf 'r0@x.test\n  mailbox r%s@x.test\n' $n | diff - out
+
+echo 'a long loop'
+expand 1 'for (i = 0; i < n; i++) print "alias r" i "@x.test -> r" (i + 1) % n "@x.test"'
+expect_count 1 loop
+expect_count $n ' -> '
+
+echo 'a wide list that has everyone twice'
+expand 0 'printf "alias r0@x.test ->"
+  for (i = 0; i < n; i++) printf " m%d@far.test, M%d@far.test", i, i'
+expect_count $n 'remote m'
+expect_count $n remote
+
+echo 'a circle on which everyone keeps a copy'
+expand 0 'for (i = 0; i < n; i++) {
+  print "mailbox r" i "@x.test"
+  print "forward r" i "@x.test -> r" i "@x.test, r" (i + 1) % n "@x.test"
+}'
+expect_count $n mailbox
+
+echo 'a chain in which every rule also leads back to the first'
+expand 1 'for (i = 0; i < n; i++) print "alias r" i "@x.test -> r" (i + 1) % n "@x.test, r0@x.test"'
+expect_count 1 loop
