@@ -60,6 +60,11 @@ pub Incomplete is Shown {
 // Returns where mail for an address goes, nearest first. It fails if any route ends in a loop or
 // at an unknown name.
 pub fn expand(rules: Rules, address: Address) -> List<Destination> fails Incomplete {
+  spec whole = expand_partial(rules, address)
+
+  claim succeeds == (whole.loops.is_empty() and whole.unknown.is_empty())
+  claim if succeeds { result == whole.destinations }
+
   expansion = expand_partial(rules, address)
   if not expansion.is_complete() { fail Incomplete { expansion } }
   expansion.destinations
@@ -67,6 +72,12 @@ pub fn expand(rules: Rules, address: Address) -> List<Destination> fails Incompl
 
 // Like `expand`, but returns what went wrong beside the destinations that can still be reached.
 pub fn expand_partial(rules: Rules, address: Address) -> Expansion {
+  spec reached = reached_steps(rules, address).keys()
+
+  // Everyone that the rules lead to gets the message, nobody else does, and nobody gets it twice.
+  claim are_destinations_of(reached, result.destinations)
+  claim every name: Name { result.unknown.has(name) == reached.has(:unknown(name)) }
+
   steps = reached_steps(rules, address)
   Expansion {
     destinations: destinations_among(steps.keys()),
@@ -77,13 +88,31 @@ pub fn expand_partial(rules: Rules, address: Address) -> Expansion {
 
 // Visits each step once, so that neither a loop nor many routes to one step can multiply the work.
 fn reached_steps(rules: Rules, address: Address) -> Set<Step> {
+  // It has the first step and all that follows from it, and each other step follows an earlier one.
+  claim result.has(rules.lookup(address))
+  claim every step in result {
+    every next in rules.next_steps(step) { result.has(next) }
+  }
+
+  claim every at, step in result.keys() {
+    step == rules.lookup(address)
+      or any earlier in 0..at { rules.next_steps(result.keys()[earlier]).has(step) }
+  }
+
   graph.reachable([rules.lookup(address)], step => rules.next_steps(step))
 }
 
 // A remote address that's reached under several spellings keeps the first.
 fn destinations_among(steps: [Step]) -> List<Destination> {
+  claim are_destinations_of(steps, result)
+
   var destinations = List<Destination>(), names = Set<Name>()
-  for step in steps {
+  for at, step in steps {
+    invariant are_destinations_of(steps[..at], destinations)
+    invariant every name: Name {
+      names.has(name) == any found in destinations { found.name() == name }
+    }
+
     destination = destination_at(step) else continue
     if names.add(destination.name()) { destinations.push(destination) }
   }
@@ -100,6 +129,8 @@ fn destination_at(step: Step) -> Destination? {
 }
 
 fn unknown_among(steps: [Step]) -> List<Name> {
+  claim every name: Name { result.has(name) == steps.has(:unknown(name)) }
+
   steps.filter_map(step => if step is :unknown(name) { name } else { none })
 }
 
@@ -115,4 +146,24 @@ fn loops_among(rules: Rules, steps: Set<Step>) -> List<Loop> {
 fn passing_edges(rules: Rules, steps: Set<Step>, step: Step) -> List<Int> {
   if rules.keeps_copy(step) { return [] }
   rules.next_steps(step).map(next => steps.position(next) else panic("every next step is reached"))
+}
+
+// Whether `destinations` has one for each mailbox and remote address among `steps`, and no other.
+spec fn are_destinations_of(steps: [Step], destinations: [Destination]) -> Bool {
+  (every step in steps {
+    match step {
+      :mailbox(name) => any found in destinations { found.name() == name }
+      :remote(address) => any found in destinations { found.name() == address.name }
+      :alias(_) | :forward(_) | :catchall(_) | :unknown(_) => true
+    }
+  })
+    and (every found in destinations {
+      match found {
+        :mailbox(name) => steps.has(:mailbox(name))
+        :remote(address) => steps.has(:remote(address))
+      }
+    })
+    and every i, found in destinations {
+      every j in 0..i { destinations[j].name() != found.name() }
+    }
 }

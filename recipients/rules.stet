@@ -162,6 +162,15 @@ fn Rules.known_name(self, name: Name) -> Name? {
 // Returns the steps that a rule sends mail to, or nothing for an end. A forward that names its own
 // mailbox delivers there, and doesn't run again.
 internal fn Rules.next_steps(self, step: Step) -> List<Step> {
+  claim result.size == @targets_of(step).size
+  claim every i, target in @targets_of(step) {
+    if step is :forward(name) and @is_best_match(target.name, name) {
+      result[i] == :mailbox(name)
+    } else {
+      result[i] == @lookup(target)
+    }
+  }
+
   @targets_of(step).map(target => {
     next = @lookup(target)
     if next == step and step is :forward(name) { :mailbox(name) } else { next }
