@@ -31,6 +31,14 @@ pub spec fn is_listed(circles: [List<Int>], node: Int) -> Bool {
   any circle in circles { circle.has(node) }
 }
 
+pub spec fn misses_none(edges: [List<Int>], circles: [List<Int>]) -> Bool {
+  every nodes: List<Int> {
+    if is_endless(edges, nodes) {
+      any node in nodes { is_listed(circles, node) }
+    }
+  }
+}
+
 // Returns circles that share no node, such that every other circle touches one of them. Listing
 // them all could take exponential time, and this takes linear time. `edges` has each node's
 // successors.

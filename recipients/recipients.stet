@@ -2,6 +2,8 @@
 
 pub module
 
+part proofs/recipients
+
 import graph
 import ./address as addresses
 import ./circles
@@ -63,7 +65,7 @@ pub fn expand(rules: Rules, address: Address) -> List<Destination> fails Incompl
   spec whole = expand_partial(rules, address)
 
   claim succeeds == (whole.loops.is_empty() and whole.unknown.is_empty())
-  claim if succeeds { result == whole.destinations }
+  claim if succeeds { result == whole.destinations and not result.is_empty() }
 
   expansion = expand_partial(rules, address)
   if not expansion.is_complete() { fail Incomplete { expansion } }
@@ -78,18 +80,35 @@ pub fn expand_partial(rules: Rules, address: Address) -> Expansion {
   claim are_destinations_of(reached, result.destinations)
   claim every name: Name { result.unknown.has(name) == reached.has(:unknown(name)) }
 
-  steps = reached_steps(rules, address)
-  Expansion {
-    destinations: destinations_among(steps.keys()),
-    loops: loops_among(rules, steps),
-    unknown: unknown_among(steps.keys()),
+  // A mailbox that forwards to itself gets local delivery.
+  claim every step in reached {
+    if step is :forward(name) and rules.keeps_copy(step) { result.destinations.has(:mailbox(name)) }
   }
+
+  // Each loop is real, and each real one is reported or shares a rule with one that is.
+  claim are_loops_of(rules, reached, result.loops)
+
+  // Mail never vanishes.
+  claim result.destinations.size + result.loops.size + result.unknown.size > 0
+
+  steps = reached_steps(rules, address)
+  destinations = destinations_among(steps.keys())
+  prove every step in reached {
+    if step is :mailbox(name) { destinations.has(:mailbox(name)) }
+  }
+
+  prove every step in reached {
+    if step is :forward(name) and rules.keeps_copy(step) { reached.has(:mailbox(name)) }
+  }
+
+  Expansion { destinations, loops: loops_among(rules, steps), unknown: unknown_among(steps.keys()) }
 }
 
 // Visits each step once, so that neither a loop nor many routes to one step can multiply the work.
 fn reached_steps(rules: Rules, address: Address) -> Set<Step> {
   // It has the first step and all that follows from it, and each other step follows an earlier one.
   claim result.has(rules.lookup(address))
+  claim every step in result { rules.can_occur(step) }
   claim every step in result {
     every next in rules.next_steps(step) { result.has(next) }
   }
@@ -134,16 +153,39 @@ fn unknown_among(steps: [Step]) -> List<Name> {
   steps.filter_map(step => if step is :unknown(name) { name } else { none })
 }
 
-// `steps` has to include every step that one of them leads to.
 fn loops_among(rules: Rules, steps: Set<Step>) -> List<Loop> {
+  proved require every step in steps {
+    every next in rules.next_steps(step) { steps.has(next) }
+  }
+
+  claim are_loops_of(rules, steps.keys(), result)
+  claim if result.is_empty() and steps.size > 0 {
+    any step in steps { rules.keeps_copy(step) or rules.next_steps(step).is_empty() }
+  }
+
   nodes = steps.keys()
   edges = nodes.map(step => passing_edges(rules, steps, step))
-  circles.find_circles(edges).map(circle => Loop { path: circle.map(node => nodes[node]) })
+  found = circles.find_circles(edges)
+  loops = found.map(circle => Loop { path: circle.map(node => nodes[node]) })
+  prove every path: List<Step> {
+    if is_loop(rules, nodes, path) {
+      any step in path { is_reported(loops, step) }
+    }
+  } by {
+    no_loop_is_missed(rules, nodes, edges, found, loops, path)
+  }
+
+  proof some_node_is_an_end(edges, found)
+  loops
 }
 
 // Returns the positions in `steps` that a step just passes mail to. A mailbox that keeps a copy has
 // none, so no circle through it counts as a loop.
 fn passing_edges(rules: Rules, steps: Set<Step>, step: Step) -> List<Int> {
+  claim every node in result { 0 <= node < steps.size }
+  claim every node, next in steps.keys() { result.has(node) == just_passes(rules, step, next) }
+  claim result.is_empty() == (rules.keeps_copy(step) or rules.next_steps(step).is_empty())
+
   if rules.keeps_copy(step) { return [] }
   rules.next_steps(step).map(next => steps.position(next) else panic("every next step is reached"))
 }
@@ -166,4 +208,28 @@ spec fn are_destinations_of(steps: [Step], destinations: [Destination]) -> Bool 
     and every i, found in destinations {
       every j in 0..i { destinations[j].name() != found.name() }
     }
+}
+
+spec fn just_passes(rules: Rules, from: Step, to: Step) -> Bool {
+  not rules.keeps_copy(from) and rules.next_steps(from).has(to)
+}
+
+spec fn is_loop(rules: Rules, steps: [Step], path: [Step]) -> Bool {
+  path.size > 0
+    and (every step in path { steps.has(step) })
+    and (every i in 1..path.size { just_passes(rules, path[i - 1], path[i]) })
+    and just_passes(rules, path[path.size - 1], path[0])
+}
+
+// Whether each of `loops` is a loop among `steps`, and every loop there shares a rule with one.
+spec fn are_loops_of(rules: Rules, steps: [Step], loops: [Loop]) -> Bool {
+  (every found in loops { is_loop(rules, steps, found.path) }) and every path: List<Step> {
+    if is_loop(rules, steps, path) {
+      any step in path { is_reported(loops, step) }
+    }
+  }
+}
+
+spec fn is_reported(loops: [Loop], step: Step) -> Bool {
+  any found in loops { found.path.has(step) }
 }

@@ -114,6 +114,7 @@ pub fn Rules.lookup(self, address: Address) -> Step {
 
   // A catchall never takes mail meant for a known name, tagged or not. It takes all the rest.
   claim (result is :catchall(_)) == (not is_known and @catchalls.has(domain_of_address))
+  claim @can_occur(result)
   claim match result {
     :forward(name) => @is_best_match(address.name, name) and @names.get(name) is some(:forward(_))
     :mailbox(name) => @is_best_match(address.name, name) and @names.get(name) is some(:mailbox)
@@ -163,6 +164,8 @@ fn Rules.known_name(self, name: Name) -> Name? {
 // mailbox delivers there, and doesn't run again.
 internal fn Rules.next_steps(self, step: Step) -> List<Step> {
   claim result.size == @targets_of(step).size
+  claim every next in result { @can_occur(next) }
+  claim if @can_occur(step) and step is :alias(_) | :forward(_) | :catchall(_) { result.size > 0 }
   claim every i, target in @targets_of(step) {
     if step is :forward(name) and @is_best_match(target.name, name) {
       result[i] == :mailbox(name)
@@ -179,6 +182,10 @@ internal fn Rules.next_steps(self, step: Step) -> List<Step> {
 
 // Whether a step is the forward of a mailbox that sends to itself.
 internal fn Rules.keeps_copy(self, step: Step) -> Bool {
+  claim result
+    == (step is :forward(name)
+      and any target in @targets_of(step) { @is_best_match(target.name, name) })
+
   step is :forward(name) and @next_steps(step).has(:mailbox(name))
 }
 
@@ -202,5 +209,17 @@ spec fn is_meant_for(name: Name, known: Name) -> Bool {
 spec fn Rules.is_best_match(self, name: Name, best: Name) -> Bool {
   @names.has(best) and is_meant_for(name, best) and every known, _ in @names {
     if is_meant_for(name, known) { known.local.size <= best.local.size }
+  }
+}
+
+// Whether these rules have the rule or the mailbox that a step names, and no name for a remote one.
+internal spec fn Rules.can_occur(self, step: Step) -> Bool {
+  match step {
+    :alias(name) => @names.get(name) is some(:alias(_))
+    :forward(name) => @names.get(name) is some(:forward(_))
+    :catchall(domain) => @catchalls.has(domain)
+    :mailbox(name) => @names.has(name)
+    :remote(address) => not @names.has(address.name)
+    :unknown(_) => true
   }
 }
