@@ -71,6 +71,7 @@ pub fn Rules.add_mailbox(edit self, name: Name) fails Refusal {
 
 pub fn Rules.add_alias(edit self, name: Name, targets: [Address]) fails Refusal {
   claim if fails { identical(self, old self) }
+  claim if succeeds { @targets_of(:alias(name)) == targets }
 
   @check_hosted(name.domain)
   if @names.get(name) is some(:alias(_)) { fail Refusal.already_an_alias(name) }
@@ -81,6 +82,7 @@ pub fn Rules.add_alias(edit self, name: Name, targets: [Address]) fails Refusal 
 // Redirects a mailbox that has been added. To keep a copy, put the mailbox among the targets.
 pub fn Rules.add_forward(edit self, name: Name, targets: [Address]) fails Refusal {
   claim if fails { identical(self, old self) }
+  claim if succeeds { @targets_of(:forward(name)) == targets }
 
   @check_hosted(name.domain)
   if @names.get(name) is some(:forward(_)) { fail Refusal.already_forwarded(name) }
@@ -90,6 +92,7 @@ pub fn Rules.add_forward(edit self, name: Name, targets: [Address]) fails Refusa
 
 pub fn Rules.add_catchall(edit self, domain: Domain, targets: [Address]) fails Refusal {
   claim if fails { identical(self, old self) }
+  claim if succeeds { @targets_of(:catchall(domain)) == targets }
 
   @check_hosted(domain)
   if @catchalls.has(domain) { fail Refusal.already_has_catchall(domain) }
