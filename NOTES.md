@@ -19,3 +19,20 @@
 5. A circle of rules that just passes mail around is reported, with a path that really is one.
 6. Mail never vanishes: every address gives a destination, a loop or an unknown name.
 7. When several rules match, the documented order decides, and not the order they were written in.
+
+## Other rules that a user would notice
+- A tag only chooses the rule. It isn't passed on to targets or kept in a mailbox destination, so
+  `ann+a` and `ann+b` are one delivery. Remote addresses with different tags stay separate.
+- A mailbox that forwards only to itself just gets local delivery.
+- An alias that names itself is a loop, and so is a catchall that sends to a name that only it takes.
+- A subdomain isn't hosted unless it's declared too.
+- Destinations are listed nearest first, and then in the order that the targets were written.
+- An address is bare and has up to 254 bytes, as in SMTP. Display names, angle brackets, quoted
+  local parts, a missing domain (even for `postmaster`) and a dot at the end are refused.
+- Addresses may be international. It doesn't matter how an accent was typed, or whether a domain is
+  in its `xn--` form. A domain that has no such form is refused.
+- Mailboxes, unknown names and the rules in a loop are printed in lower case, with ASCII domains.
+- Repeating a `domain` or a `mailbox` line does nothing.
+- After the start of a line, a word such as `#ann@example.com` is refused, since it could be an
+  address or a comment. So an address that begins with `#` can't be written in a rules file.
+- The command checks all of its addresses and the whole file before it prints anything.
