@@ -31,6 +31,8 @@
   local parts, a missing domain (even for `postmaster`) and a dot at the end are refused.
 - Addresses may be international. It doesn't matter how an accent was typed, or whether a domain is
   in its `xn--` form. A domain that has no such form is refused.
+- A domain may be an IP address in brackets. All spellings of one IPv6 address are one domain, and
+  an `[IPv6:…]` that doesn't hold an IP address is refused.
 - Mailboxes, unknown names and the rules in a loop are printed in lower case, with ASCII domains.
 - Repeating a `domain` or a `mailbox` line does nothing.
 - After the start of a line, a word such as `#ann@example.com` is refused, since it could be an

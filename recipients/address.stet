@@ -1,4 +1,5 @@
 // Email addresses, and the one spelling by which rules compare them.
+import addr
 import smtp
 import unicode
 
@@ -33,6 +34,12 @@ pub Address is Shown {
 }
 
 pub fn Domain.parse(text: Str) -> Domain? {
+  // smtp takes this tag in only one case, and would keep each spelling of the number apart.
+  if text.lower_ascii().strip_prefix("[ipv6:") is some(rest) {
+    ip = try addr.parse(try rest.strip_suffix("]"))
+    return Domain { ascii: "[ipv6:{ip}]" }
+  }
+
   // smtp only reads a domain as part of an address.
   address = try smtp.Address.parse_international("x@{text}")
   converted = address.with_ascii_domain()

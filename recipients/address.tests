@@ -8,6 +8,11 @@ test "an address has one name, however it's spelled" {
   expect name_of("ann@XN--bcher-kva.example") == "ann@xn--bcher-kva.example"
 }
 
+test "an IPv6 literal has one name, however it's spelled" {
+  literal = each("IPv6:a::1", "ipv6:a::1", "IPV6:A::1", "IPv6:000a:0:0:0:0:0:0:1")
+  expect name_of("ann@[{literal}]") == "ann@[ipv6:a::1]"
+}
+
 test "different people keep different names" {
   expect name_of("straße@example.com") != name_of("strasse@example.com")
   expect name_of("a.b@example.com") != name_of("ab@example.com")
@@ -36,6 +41,10 @@ test "anything but one bare address is refused" {
     "ann@example..com",
     "ann@example.com.",
     "ann@ｅxample.com",
+    "ann@[IPv6:::1",
+    "ann@[IPv6:::1]x",
+    "ann@[IPv6:1:2]",
+    "ann@[IPv6:fe80::1%eth0]",
     "ann smith@example.com",
     "ann\u{a0}@example.com",
     "ann\u{200b}@example.com",
@@ -54,7 +63,43 @@ test "an address can be as long as SMTP allows" {
   expect Address.parse("{"a".repeat(243)}@example.com") is none
 }
 
-test "a name that's printed reads back as itself" (local: Text) {
-  address = Address.parse("{local}@example.com") else return
-  expect name_of("{address.name}") == "{address.name}"
+fn expect_reads_back(text: Str) {
+  address = Address.parse(text) else return
+  expect Address.parse("{address.name}")?.name == address.name
+  expect Domain.parse("{address.name.domain}") == address.name.domain
+}
+
+test "a name that's printed reads back as itself" (local: Text, domain: Text) {
+  expect_reads_back("{local}@example.com")
+  expect_reads_back("{local}@{domain}")
+  expect_reads_back("ann@{domain}")
+}
+
+// Random text is seldom a domain, so these are built from parts that are.
+table Label | spelling: Str {
+  plain     | "example"
+  capital   | "EXAMPLE"
+  number    | "192"
+  accented  | "BÜCHER"
+  combining | "bu\u{308}cher"
+  encoded   | "XN--bcher-kva"
+  sharp_s   | "straße"
+  greek     | "οδός"
+}
+
+type Labels = List<Label> where 1 <= it.size <= 4
+type Host = named(Labels) | ipv4([u8; 4]) | ipv6([u16; 8])
+
+fn Host.spelled(self) -> Text {
+  match self {
+    :named(labels) => labels.map(label => label.spelling).join(".")
+    :ipv4(parts) => "[{parts.map(part => "{part}").join(".")}]"
+    :ipv6(groups) => "[IPv6:{groups.map(group => Int(group).hex(4)).join(":")}]"
+  }
+}
+
+test "every kind of domain is accepted, and reads back as itself" (local: Text, host: Host) {
+  expect Address.parse("ann@{host.spelled()}") is not none
+  expect_reads_back("ann@{host.spelled()}")
+  expect_reads_back("{local}@{host.spelled()}")
 }

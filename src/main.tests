@@ -12,7 +12,12 @@ const rules = """
 const ann_lines = "  mailbox ann@x.test\n  remote Ann@far.test\n"
 
 fn with_tool(scene: fn()) {
-  files: [(Str, [u8])] = [("rules", rules), ("bad", "domain x.test\nmailbox ann\u{1b}[2J")]
+  files: [(Str, [u8])] = [
+    ("rules", rules),
+    ("literal", "domain [IPv6:::1]\nmailbox a@[IPv6:::1]"),
+    ("bad", "domain x.test\nmailbox ann\u{1b}[2J"),
+  ]
+
   scenarios.run(main, autostart: false, files: files, scene)
 }
 
@@ -24,6 +29,14 @@ test "each address is followed by its destinations" with scenarios {
   with_tool(() => {
     expect run_command("rules ANN+x@x.test bo@far.test")
       == CommandResult { stdout: "ANN+x@x.test\n{ann_lines}bo@far.test\n  remote bo@far.test\n" }
+  })
+}
+
+test "a mailbox at an IPv6 literal can be asked for as it's printed" with scenarios {
+  with_tool(() => {
+    address = each("a@[IPv6:::1]", "a@[ipv6:::1]", "a@[IPv6:0::1]")
+    expect run_command("literal {address}")
+      == CommandResult { stdout: "{address}\n  mailbox a@[ipv6:::1]\n" }
   })
 }
 
