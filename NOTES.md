@@ -29,6 +29,8 @@
 - Destinations are listed nearest first, and then in the order that the targets were written.
 - An address is bare and has up to 254 bytes, as in SMTP. Display names, angle brackets, quoted
   local parts, a missing domain (even for `postmaster`) and a dot at the end are refused.
+- An address is also refused if its printed name would be: if that has over 254 bytes once it's in
+  lower case with an ASCII domain, or has a Greek question mark, which is a semicolon.
 - Addresses may be international. It doesn't matter how an accent was typed, or whether a domain is
   in its `xn--` form. A domain that has no such form is refused.
 - A domain may be an IP address in brackets. All spellings of one IPv6 address are one domain, and

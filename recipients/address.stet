@@ -56,8 +56,13 @@ pub fn Address.parse(text: Str) -> Address? {
   if text.size > max_address_bytes { return none }
   (local, domain_text) = text.cut('@')
   domain = try Domain.parse(try domain_text)
-  if local.is_empty() or not local.char_list().all(is_local_char) { return none }
-  Address { spelling: text, name: Name { local: fold(local), domain } }
+  name = Name { local: fold(local), domain }
+
+  // The name is printed, so it has to be an address too. It can be longer than the spelling, and
+  // folding makes a Greek question mark into a semicolon.
+  if name.local.size + 1 + name.domain.ascii.size > max_address_bytes { return none }
+  if not is_local_part(local) or not is_local_part(name.local) { return none }
+  Address { spelling: text, name }
 }
 
 // Takes off the tag that begins with the plus sign at byte `at`.
@@ -66,6 +71,8 @@ internal fn Name.before_plus(self, at: Size) -> Name {
 
   Name { local: @local[..at], domain: @domain }
 }
+
+fn is_local_part(text: Str) -> Bool { not text.is_empty() and text.char_list().all(is_local_char) }
 
 fn is_local_char(c: Char) -> Bool {
   if Int(c) >= 128 { return unicode.is_printable(c) and not c.is_space() }

@@ -50,6 +50,7 @@ test "anything but one bare address is refused" {
     "ann\u{200b}@example.com",
     "ann\r\n@example.com",
     "ann@example.com\n",
+    "ann\u{37e}@example.com",
     "ann,bob@example.com",
     "<ann@example.com>",
     "\"ann\"@example.com",
@@ -61,6 +62,12 @@ test "anything but one bare address is refused" {
 test "an address can be as long as SMTP allows" {
   expect Address.parse("{"a".repeat(242)}@example.com") is not none
   expect Address.parse("{"a".repeat(243)}@example.com") is none
+}
+
+test "the limit is the same however the address is spelled" {
+  domain = each("bücher.example", "xn--bcher-kva.example")
+  expect Address.parse("{"a".repeat(232)}@{domain}") is not none
+  expect Address.parse("{"a".repeat(233)}@{domain}") is none
 }
 
 fn expect_reads_back(text: Str) {
@@ -102,4 +109,22 @@ test "every kind of domain is accepted, and reads back as itself" (local: Text, 
   expect Address.parse("ann@{host.spelled()}") is not none
   expect_reads_back("ann@{host.spelled()}")
   expect_reads_back("{local}@{host.spelled()}")
+}
+
+test "a name reads back as itself with any character in it" {
+  // No character above these has another case or form.
+  for code in 0..0x30000 {
+    if Char.of(u32(code)) is some(c) {
+      expect_reads_back("{c}@a{c}.test")
+      expect_reads_back("{c}@x")
+    }
+  }
+}
+
+test "a name reads back as itself at any length" {
+  for count in 1..=254 {
+    expect_reads_back("{"a".repeat(count)}@bücher.example")
+    expect_reads_back("{"Ⱥ".repeat(count)}@example.com")
+    expect_reads_back("a@{"ü.".repeat(count)}example")
+  }
 }
