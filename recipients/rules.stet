@@ -8,6 +8,9 @@ type Targets = List<Address> where not it.is_empty()
 type Entry = mailbox | forward(Targets) | alias(Targets)
 
 pub type Rules { domains: Set<Domain>, names: Map<Name, Entry>, catchalls: Map<Domain, Targets> }
+  // No rule can take mail for a domain that isn't hosted here.
+  claim every name, _ in @names { @domains.has(name.domain) }
+  claim every domain, _ in @catchalls { @domains.has(domain) }
 
 // A place that mail can be on its way. The first three are rules, and the others are ends.
 pub type Step =
@@ -108,12 +111,15 @@ fn checked_targets(targets: [Address]) -> Targets {
 }
 
 // Returns the first step that mail for an address takes. The first of these decides:
-// 1. The known name that it's meant for: its forward if it has one, or else its mailbox or alias.
-// 2. The domain's catchall.
-// 3. It's unknown if the domain is hosted here, and otherwise remote.
+// 1. It's remote if its domain isn't hosted here.
+// 2. The known name that it's meant for: its forward if it has one, or else its mailbox or alias.
+// 3. The domain's catchall.
+// 4. It's unknown.
 pub fn Rules.lookup(self, address: Address) -> Step {
   spec domain_of_address = address.name.domain
   spec is_known = any known, _ in @names { is_meant_for(address.name, known) }
+
+  claim (result is :remote(_)) == (not @domains.has(domain_of_address))
 
   // A catchall never takes mail meant for a known name, tagged or not. It takes all the rest.
   claim (result is :catchall(_)) == (not is_known and @catchalls.has(domain_of_address))
