@@ -7,10 +7,24 @@ type Targets = List<Address> where not it.is_empty()
 // What a known name is. A forward belongs to a real mailbox.
 type Entry = mailbox | forward(Targets) | alias(Targets)
 
+// One thing that the administrator has said.
+internal type Rule =
+  | domain(Domain)
+  | mailbox(Name)
+  | forward(Name, List<Address>)
+  | alias(Name, List<Address>)
+  | catchall(Domain, List<Address>)
+
 pub type Rules { domains: Set<Domain>, names: Map<Name, Entry>, catchalls: Map<Domain, Targets> }
   // No rule can take mail for a domain that isn't hosted here.
   claim every name, _ in @names { @domains.has(name.domain) }
   claim every domain, _ in @catchalls { @domains.has(domain) }
+  // A rule that was accepted is never lost or changed.
+  claim every pub method {
+    every rule: Rule {
+      if (old self).has(rule) { @has(rule) }
+    }
+  }
 
 // A place that mail can be on its way. The first three are rules, and the others are ends.
 pub type Step =
@@ -58,14 +72,25 @@ pub Refusal is Shown {
   }
 }
 
-pub fn Rules.new() -> Rules { Rules { domains: Set(), names: Map(), catchalls: Map() } }
+pub fn Rules.new() -> Rules {
+  claim every rule: Rule { not result.has(rule) }
+
+  Rules { domains: Set(), names: Map(), catchalls: Map() }
+}
 
 // Says that this server hosts a domain. Add it before its other rules.
-pub fn Rules.add_domain(edit self, domain: Domain) { @domains.add(domain) }
+pub fn Rules.add_domain(edit self, domain: Domain) {
+  claim @adds_only(:domain(domain), old self)
+
+  @domains.add(domain)
+}
 
 // Adding a mailbox a second time does nothing.
 pub fn Rules.add_mailbox(edit self, name: Name) fails Refusal {
+  claim succeeds
+    == ((old @domains).has(name.domain) and (old @names).get(name) is not some(:alias(_)))
   claim if fails { identical(self, old self) }
+  claim if succeeds { @adds_only(:mailbox(name), old self) }
 
   @check_hosted(name.domain)
   if @names.get(name) is some(:alias(_)) { fail Refusal.already_an_alias(name) }
@@ -73,7 +98,10 @@ pub fn Rules.add_mailbox(edit self, name: Name) fails Refusal {
 }
 
 pub fn Rules.add_alias(edit self, name: Name, targets: [Address]) fails Refusal {
+  claim succeeds
+    == ((old @domains).has(name.domain) and not (old @names).has(name) and targets.size > 0)
   claim if fails { identical(self, old self) }
+  claim if succeeds { @adds_only(:alias(name, targets), old self) }
   claim if succeeds { @targets_of(:alias(name)) == targets }
 
   @check_hosted(name.domain)
@@ -84,7 +112,9 @@ pub fn Rules.add_alias(edit self, name: Name, targets: [Address]) fails Refusal 
 
 // Redirects a mailbox that has been added. To keep a copy, put the mailbox among the targets.
 pub fn Rules.add_forward(edit self, name: Name, targets: [Address]) fails Refusal {
+  claim succeeds == ((old @names).get(name) is some(:mailbox) and targets.size > 0)
   claim if fails { identical(self, old self) }
+  claim if succeeds { @adds_only(:forward(name, targets), old self) }
   claim if succeeds { @targets_of(:forward(name)) == targets }
 
   @check_hosted(name.domain)
@@ -94,7 +124,10 @@ pub fn Rules.add_forward(edit self, name: Name, targets: [Address]) fails Refusa
 }
 
 pub fn Rules.add_catchall(edit self, domain: Domain, targets: [Address]) fails Refusal {
+  claim succeeds
+    == ((old @domains).has(domain) and not (old @catchalls).has(domain) and targets.size > 0)
   claim if fails { identical(self, old self) }
+  claim if succeeds { @adds_only(:catchall(domain, targets), old self) }
   claim if succeeds { @targets_of(:catchall(domain)) == targets }
 
   @check_hosted(domain)
@@ -207,6 +240,22 @@ fn Rules.targets_of(self, step: Step) -> [Address] {
   }
 
   []
+}
+
+// Whether a rule is in force. A mailbox that has a forward is still a mailbox.
+internal spec fn Rules.has(self, rule: Rule) -> Bool {
+  match rule {
+    :domain(domain) => @domains.has(domain)
+    :mailbox(name) => @names.get(name) is some(:mailbox | :forward(_))
+    :forward(name, targets) => @names.get(name) is some(:forward(stored)) and stored == targets
+    :alias(name, targets) => @names.get(name) is some(:alias(stored)) and stored == targets
+    :catchall(domain, targets) => @catchalls.get(domain) is some(stored) and stored == targets
+  }
+}
+
+// Whether the rules in force are `added` and those of `earlier`, with none lost and no other.
+internal spec fn Rules.adds_only(self, added: Rule, earlier: Rules) -> Bool {
+  every rule: Rule { @has(rule) == (rule == added or earlier.has(rule)) }
 }
 
 // Whether `name` is `known` itself, or `known` followed by a plus sign and any tag.

@@ -9,6 +9,7 @@
 pub module
 
 import ./recipients { Address, Domain, Name, Refusal, Rules }
+import ./rules { Rule }
 
 // `stage` puts each rule after those that it needs.
 pub table Keyword | stage: Int | form: Str {
@@ -46,13 +47,6 @@ pub data BadLine { number: Int, problem: Problem }
 pub BadLine is Shown {
   fn text(self) -> Text { "line {@number}: {@problem}" }
 }
-
-type Rule =
-  | domain(Domain)
-  | mailbox(Name)
-  | forward(Name, List<Address>)
-  | alias(Name, List<Address>)
-  | catchall(Domain, List<Address>)
 
 type Line { number: Int, stage: Int, rule: Rule }
 
