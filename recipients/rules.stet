@@ -1,4 +1,6 @@
 // The administrator's rules, and the order in which they apply to one address.
+part proofs/rules
+
 import ./address { Address, Domain, Name }
 
 // A rule with no targets would make mail vanish.

@@ -59,9 +59,24 @@ pub fn parse(text: Str) -> Rules fails BadLine {
     if take parsed is some(found) { lines.push(found) }
   }
 
+  rules_of(lines)
+}
+
+fn rules_of(take lines: List<Line>) -> Rules fails BadLine {
+  // Every line's rule is in force, wherever the line stands, and no other is.
+  claim if succeeds {
+    every rule: Rule {
+      result.has(rule) == any line in old lines { line.rule == rule }
+    }
+  }
+
   lines.sort_by_int(line => line.stage)
   var rules = Rules.new()
-  for line in lines {
+  for at, line in lines {
+    invariant every rule: Rule {
+      rules.has(rule) == any earlier in lines[..at] { earlier.rule == rule }
+    }
+
     add(edit rules, line.rule) catch refusal {
       fail BadLine { number: line.number, problem: :refused(refusal) }
     }
@@ -112,6 +127,8 @@ fn parse_address(word: Str) -> Address { Address.parse(word) else fail Problem.b
 fn parse_domain(word: Str) -> Domain { Domain.parse(word) else fail Problem.bad_domain(word) }
 
 fn add(edit rules: Rules, rule: Rule) {
+  claim if succeeds { rules.adds_only(rule, old rules) }
+
   match rule {
     :domain(domain) => rules.add_domain(domain)
     :mailbox(name) => rules.add_mailbox(name)

@@ -1,0 +1,61 @@
+// What an administrator can count on, given the rules that were accepted.
+part of rules
+
+// Mail for a mailbox reaches it or its forward, whatever other rules there are.
+pub proof fn a_mailbox_gets_its_mail(rules: Rules, address: Address) {
+  require rules.has(:mailbox(address.name))
+
+  claim rules.lookup(address) is :mailbox(name) | :forward(name) and name == address.name
+}
+
+// Mail for a known name, with any tag, isn't caught, turned away or sent to another server.
+pub proof fn a_known_name_keeps_its_mail(
+  rules: Rules,
+  known: Name,
+  targets: List<Address>,
+  address: Address,
+) {
+  require rules.has(:mailbox(known)) or rules.has(:alias(known, targets))
+  require is_meant_for(address.name, known)
+
+  claim rules.lookup(address) is :mailbox(_) | :forward(_) | :alias(_)
+}
+
+// Mail takes the same steps under the same rules, whatever order they were added in.
+pub proof fn the_order_of_rules_is_ignored(a: Rules, b: Rules, address: Address, step: Step) {
+  require every rule: Rule { a.has(rule) == b.has(rule) }
+
+  claim a.lookup(address) == b.lookup(address)
+  claim a.targets_of(step) == b.targets_of(step)
+
+  prove every name: Name { a.names.get(name) == b.names.get(name) } by { same_entry(a, b, name) }
+  prove every domain: Domain { a.catchalls.get(domain) == b.catchalls.get(domain) } by {
+    same_catchall(a, b, domain)
+  }
+
+  prove a.has(:domain(address.name.domain)) == b.has(:domain(address.name.domain))
+  prove every name: Name { a.names.has(name) == b.names.has(name) } by { same_entry(a, b, name) }
+  prove a.known_name(address.name) == b.known_name(address.name)
+}
+
+proof fn same_entry(a: Rules, b: Rules, name: Name) {
+  require every rule: Rule { a.has(rule) == b.has(rule) }
+
+  claim a.names.get(name) == b.names.get(name)
+
+  prove a.has(:mailbox(name)) == b.has(:mailbox(name))
+
+  if a.names.get(name) is some(:forward(targets)) { prove b.has(:forward(name, targets)) }
+  if b.names.get(name) is some(:forward(targets)) { prove a.has(:forward(name, targets)) }
+  if a.names.get(name) is some(:alias(targets)) { prove b.has(:alias(name, targets)) }
+  if b.names.get(name) is some(:alias(targets)) { prove a.has(:alias(name, targets)) }
+}
+
+proof fn same_catchall(a: Rules, b: Rules, domain: Domain) {
+  require every rule: Rule { a.has(rule) == b.has(rule) }
+
+  claim a.catchalls.get(domain) == b.catchalls.get(domain)
+
+  if a.catchalls.get(domain) is some(targets) { prove b.has(:catchall(domain, targets)) }
+  if b.catchalls.get(domain) is some(targets) { prove a.has(:catchall(domain, targets)) }
+}
