@@ -4,7 +4,6 @@ pub module
 
 part proofs/recipients
 
-import graph
 import ./address as addresses
 import ./circles
 import ./rules as rule_set
@@ -66,6 +65,7 @@ pub fn expand(rules: Rules, address: Address) -> List<Destination> fails Incompl
 
   claim succeeds == (whole.loops.is_empty() and whole.unknown.is_empty())
   claim if succeeds { result == whole.destinations and not result.is_empty() }
+  claim terminates
 
   expansion = expand_partial(rules, address)
   if not expansion.is_complete() { fail Incomplete { expansion } }
@@ -91,6 +91,9 @@ pub fn expand_partial(rules: Rules, address: Address) -> Expansion {
   // Mail never vanishes.
   claim result.destinations.size + result.loops.size + result.unknown.size > 0
 
+  // A stranger chooses the address.
+  claim terminates
+
   steps = reached_steps(rules, address)
   destinations = destinations_among(steps.keys())
   prove every step in reached {
@@ -99,6 +102,10 @@ pub fn expand_partial(rules: Rules, address: Address) -> Expansion {
 
   prove every step in reached {
     if step is :forward(name) and rules.keeps_copy(step) { reached.has(:mailbox(name)) }
+  } by {
+    prove if step is :forward(name) and rules.keeps_copy(step) {
+      rules.next_steps(step).has(:mailbox(name))
+    }
   }
 
   Expansion { destinations, loops: loops_among(rules, steps), unknown: unknown_among(steps.keys()) }
@@ -118,7 +125,44 @@ fn reached_steps(rules: Rules, address: Address) -> Set<Step> {
       or any earlier in 0..at { rules.next_steps(result.keys()[earlier]).has(step) }
   }
 
-  graph.reachable([rules.lookup(address)], step => rules.next_steps(step))
+  // This isn't graph.reachable, which can't be proved to end, since its graph may be endless.
+  claim terminates
+
+  spec first = rules.lookup(address)
+  var steps = Set.of([rules.lookup(address)]), done = 0
+  spec var rules_left = rules.rule_steps()
+  while done < steps.size {
+    invariant 0 <= done <= steps.size and steps.has(first)
+    invariant every step in steps { rules.can_occur(step) }
+    invariant every at in 0..done {
+      every next in rules.next_steps(steps.keys()[at]) { steps.has(next) }
+    }
+
+    invariant every at, step in steps.keys() {
+      step == first or any earlier in 0..at { rules.next_steps(steps.keys()[earlier]).has(step) }
+    }
+
+    invariant every step in rules.rule_steps() {
+      rules_left.has(step) or any at in 0..done { steps.keys()[at] == step }
+    }
+
+    decreases (rules_left.size, steps.size - done)
+
+    spec current = steps.keys()[done]
+    spec before = steps.keys()
+    spec were_left = rules_left
+    prove every at in 0..done { before[at] != current }
+    prove rules.next_steps(current).is_empty() or rules_left.has(current)
+    spec rules_left = rules_left.filter(step => step != current)
+    prove rules_left.size <= were_left.size
+    prove if were_left.has(current) { rules_left.size < were_left.size }
+    steps.extend(rules.next_steps(steps.key_at(done)))
+    prove every at in 0..=done { steps.keys()[at] == before[at] }
+    prove if rules.next_steps(current).is_empty() { steps.size == before.size }
+    done += 1
+  }
+
+  steps
 }
 
 // A remote address that's reached under several spellings keeps the first.

@@ -283,3 +283,14 @@ internal spec fn Rules.can_occur(self, step: Step) -> Bool {
     :unknown(_) => true
   }
 }
+
+// Lists every step that can send mail on, and some that can't.
+internal spec fn Rules.rule_steps(self) -> [Step] {
+  claim every step: Step {
+    if @targets_of(step).size > 0 { result.has(step) }
+  }
+
+  @names.keys().map(name => Step.alias(name))
+    + @names.keys().map(name => Step.forward(name))
+    + @catchalls.keys().map(domain => Step.catchall(domain))
+}
