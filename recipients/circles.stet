@@ -52,6 +52,7 @@ pub fn find_circles(edges: [List<Int>]) -> List<List<Int>> {
     }
   }
 
+  claim never panics
   claim terminates
 
   var circles = List<List<Int>>()

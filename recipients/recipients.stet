@@ -65,6 +65,7 @@ pub fn expand(rules: Rules, address: Address) -> List<Destination> fails Incompl
 
   claim succeeds == (whole.loops.is_empty() and whole.unknown.is_empty())
   claim if succeeds { result == whole.destinations and not result.is_empty() }
+  claim never panics
   claim terminates
 
   expansion = expand_partial(rules, address)
@@ -92,6 +93,7 @@ pub fn expand_partial(rules: Rules, address: Address) -> Expansion {
   claim result.destinations.size + result.loops.size + result.unknown.size > 0
 
   // A stranger chooses the address.
+  claim never panics
   claim terminates
 
   steps = reached_steps(rules, address)
@@ -126,6 +128,7 @@ fn reached_steps(rules: Rules, address: Address) -> Set<Step> {
   }
 
   // This isn't graph.reachable, which can't be proved to end, since its graph may be endless.
+  claim never panics
   claim terminates
 
   spec first = rules.lookup(address)
@@ -202,6 +205,7 @@ fn loops_among(rules: Rules, steps: Set<Step>) -> List<Loop> {
     every next in rules.next_steps(step) { steps.has(next) }
   }
 
+  claim never panics
   claim are_loops_of(rules, steps.keys(), result)
   claim if result.is_empty() and steps.size > 0 {
     any step in steps { rules.keeps_copy(step) or rules.next_steps(step).is_empty() }
@@ -210,6 +214,10 @@ fn loops_among(rules: Rules, steps: Set<Step>) -> List<Loop> {
   nodes = steps.keys()
   edges = nodes.map(step => passing_edges(rules, steps, step))
   found = circles.find_circles(edges)
+  prove every circle in found {
+    circle.size > 0 and every node in circle { 0 <= node < nodes.size }
+  }
+
   loops = found.map(circle => Loop { path: circle.map(node => nodes[node]) })
   prove every path: List<Step> {
     if is_loop(rules, nodes, path) {
@@ -226,6 +234,9 @@ fn loops_among(rules: Rules, steps: Set<Step>) -> List<Loop> {
 // Returns the positions in `steps` that a step just passes mail to. A mailbox that keeps a copy has
 // none, so no circle through it counts as a loop.
 fn passing_edges(rules: Rules, steps: Set<Step>, step: Step) -> List<Int> {
+  proved require every next in rules.next_steps(step) { steps.has(next) }
+
+  claim never panics
   claim every node in result { 0 <= node < steps.size }
   claim every node, next in steps.keys() { result.has(node) == just_passes(rules, step, next) }
   claim result.is_empty() == (rules.keeps_copy(step) or rules.next_steps(step).is_empty())
