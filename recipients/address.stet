@@ -53,6 +53,9 @@ pub fn Domain.parse(text: Str) -> Domain? {
 // Reads a bare address such as ann+news@example.com. Display names, angle brackets and quoted
 // local parts are refused.
 pub fn Address.parse(text: Str) -> Address? {
+  claim never panics
+  claim terminates
+
   if text.size > max_address_bytes { return none }
   (local, domain_text) = text.cut('@')
   domain = try Domain.parse(try domain_text)
@@ -72,7 +75,7 @@ internal fn Name.before_plus(self, at: Size) -> Name {
   Name { local: @local[..at], domain: @domain }
 }
 
-fn is_local_part(text: Str) -> Bool { not text.is_empty() and text.char_list().all(is_local_char) }
+fn is_local_part(text: Str) -> Bool { not text.is_empty() and text.chars.all(is_local_char) }
 
 fn is_local_char(c: Char) -> Bool {
   if Int(c) >= 128 { return unicode.is_printable(c) and not c.is_space() }
