@@ -2,6 +2,9 @@
 
 pub module
 
+// A mail server calls this on any address that a stranger sends.
+must not panic
+
 part proofs/recipients
 
 import ./address as addresses

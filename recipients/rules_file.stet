@@ -8,6 +8,8 @@
 
 pub module
 
+must not panic
+
 import ./recipients { Address, Domain, Name, Refusal, Rules }
 import ./rules { Rule }
 
