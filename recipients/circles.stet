@@ -43,7 +43,8 @@ pub spec fn misses_none(edges: [List<Int>], circles: [List<Int>]) -> Bool {
 // them all could take exponential time, and this takes linear time. `edges` has each node's
 // successors.
 pub fn find_circles(edges: [List<Int>]) -> List<List<Int>> {
-  proved require is_graph(edges)
+  // As a `proved require`, this can't be proved in a project that adds the library.
+  require edges.all(targets => targets.all(target => 0 <= target < edges.size))
 
   claim every circle in result { is_circle(edges, circle) }
   claim every nodes: List<Int> {
@@ -127,7 +128,7 @@ pub fn find_circles(edges: [List<Int>]) -> List<List<Int>> {
 }
 
 fn finish_all(edit marks: List<Mark>, nodes: [Int]) {
-  proved require every node in nodes { 0 <= node < marks.size }
+  require nodes.all(node => 0 <= node < marks.size)
 
   claim marks.size == (old marks).size
   claim every node, mark in marks {

@@ -204,13 +204,13 @@ fn unknown_among(steps: [Step]) -> List<Name> {
 }
 
 fn loops_among(rules: Rules, steps: Set<Step>) -> List<Loop> {
-  proved require every step in steps {
+  spec has_every_next = every step in steps {
     every next in rules.next_steps(step) { steps.has(next) }
   }
 
   claim never panics
   claim are_loops_of(rules, steps.keys(), result)
-  claim if result.is_empty() and steps.size > 0 {
+  claim if has_every_next and result.is_empty() and steps.size > 0 {
     any step in steps { rules.keeps_copy(step) or rules.next_steps(step).is_empty() }
   }
 
@@ -237,15 +237,14 @@ fn loops_among(rules: Rules, steps: Set<Step>) -> List<Loop> {
 // Returns the positions in `steps` that a step just passes mail to. A mailbox that keeps a copy has
 // none, so no circle through it counts as a loop.
 fn passing_edges(rules: Rules, steps: Set<Step>, step: Step) -> List<Int> {
-  proved require every next in rules.next_steps(step) { steps.has(next) }
-
-  claim never panics
   claim every node in result { 0 <= node < steps.size }
   claim every node, next in steps.keys() { result.has(node) == just_passes(rules, step, next) }
-  claim result.is_empty() == (rules.keeps_copy(step) or rules.next_steps(step).is_empty())
+  claim if every next in rules.next_steps(step) { steps.has(next) } {
+    result.is_empty() == (rules.keeps_copy(step) or rules.next_steps(step).is_empty())
+  }
 
   if rules.keeps_copy(step) { return [] }
-  rules.next_steps(step).map(next => steps.position(next) else panic("every next step is reached"))
+  rules.next_steps(step).filter_map(next => steps.position(next))
 }
 
 // Whether `destinations` has one for each mailbox and remote address among `steps`, and no other.
