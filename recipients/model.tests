@@ -8,7 +8,8 @@ const hosted: List<Text> = ["x.test", "y.test"]
 const names: List<Text> = ["a@x.test", "b@x.test", "c@x.test", "a+t@x.test", "a@y.test"]
 
 const addresses: List<Text> = names
-  + ["A@X.test", "a+t+u@x.test", "b+t@x.test", "ab@x.test", "b@y.test", "a@far.test", "A@far.test"]
+  + ["A@X.test", "a+t+u@x.test", "b+t@x.test", "ab@x.test", "B@y.test", "a@sub.x.test"]
+  + ["a@far.test", "A@far.test", "a@FAR.test", "a+T@far.test", "A+t@far.test"]
 
 // A rule's head is the first two words of its line, such as "alias a@x.test".
 type Model { lines: Map<Text, List<Text>> }
@@ -36,19 +37,21 @@ fn random_model(seed: u64) -> Model {
   Model { lines }
 }
 
-fn Model.file(self) -> Text {
-  @lines
-    .map((head, targets) => {
-      if targets.is_empty() { "{head}" } else { "{head} -> {targets.join(", ")}" }
-    })
-    .reversed()
-    .join("\n")
+// The seed chooses the order of the lines.
+fn Model.file(self, seed: u64) -> Text {
+  var rng = random.new(seed)
+  var lines = @lines.map((head, targets) => {
+    if targets.is_empty() { "{head}" } else { "{head} -> {targets.join(", ")}" }
+  })
+
+  rng.shuffle(edit lines)
+  lines.join("\n")
 }
 
 fn Model.first_step(self, address: Str) -> Text {
   lower = address.lower_ascii()
   (local, some(domain)) = lower.cut('@') else panic("every address has an @")
-  if not hosted.has(domain) { return "remote {lower}" }
+  if not hosted.has(domain) { return "remote {address}" }
   pieces = local.split('+').list()
   for count in reverse 1..=pieces.size {
     for kind in ["forward", "mailbox", "alias"] {
@@ -81,20 +84,42 @@ fn Model.beyond(self, start: Str, may_pass: fn(Str) -> Bool) -> Set<Text> {
   found
 }
 
-fn check(model: Model, start: Str) {
+// The place that mail ends up by each route from `step` that has no rule twice. A route says which
+// target it takes at each rule.
+fn Model.ends(self, step: Str, passed: List<Text>, route: List<Int>) -> List<(List<Int>, Text)> {
+  if step.starts_with("forward") and passed.last() == step {
+    return [(route, step.replace("forward", "mailbox"))]
+  }
+
+  if @sends_to(step).is_empty() { return [(route, step)] }
+  if passed.has(step) { return [] }
+  var ends = List<(List<Int>, Text)>()
+  for i, next in @sends_to(step) { ends.append(@ends(next, passed + ["{step}"], route + [i])) }
+  ends
+}
+
+// Nearest first, and then in the order that the targets were written. Of those that differ only in
+// case, the first stays.
+fn Model.ends_in_order(self, first: Str) -> List<Text> {
+  var kept = List<Text>()
+  for (_, end) in @ends(first, [], []).sorted_by(((route, _)) => (route.size, route)) {
+    if not kept.any(earlier => earlier.equals_no_case_ascii(end)) { kept.push(end) }
+  }
+
+  kept
+}
+
+fn check(model: Model, seed: u64, start: Str) {
   address = Address.parse(start) else panic("a test's address is valid")
-  expansion = expand_partial(rules_file.parse(model.file()), address)
+  expansion = expand_partial(rules_file.parse(model.file(seed)), address)
   first = model.first_step(start)
   reached = model.beyond(first, _ => true).union(Set.of([first])).keys()
 
-  ends = reached.filter_map(step => {
-    if model.keeps_copy(step) { return step.replace("forward", "mailbox") }
-    if model.sends_to(step).is_empty() { "{step}" } else { none }
-  })
-
-  found_ends = expansion.destinations.map(destination => "{destination}".lower_ascii())
-    + expansion.unknown.map(name => "unknown {name}")
-  expect found_ends.sorted() == ends.sorted()
+  ends = model.ends_in_order(first)
+  expect expansion.destinations.map(destination => "{destination}")
+    == ends.filter(end => not end.starts_with("unknown"))
+  expect expansion.unknown.map(name => "unknown {name}")
+    == ends.filter(end => end.starts_with("unknown"))
 
   var reported = Set<Text>()
   for found in expansion.loops {
@@ -115,11 +140,12 @@ fn check(model: Model, start: Str) {
 
 test "every address expands as the model says" (seed: u64) {
   model = random_model(seed)
-  for start in addresses { check(model, start) }
+  for start in addresses { check(model, seed, start) }
 }
 
 test "and so it does under a fixed thousand sets of rules" {
   for seed in 0..1000 {
-    check(random_model(u64(seed)), addresses[seed % addresses.size])
+    model = random_model(u64(seed))
+    for start in addresses { check(model, u64(seed), start) }
   }
 }
