@@ -26,6 +26,17 @@ test "a tagged name goes where the name does, and not to the catchall" {
   expect first_step("c++{tag}") == "alias c++@example.com"
 }
 
+test "no tag takes a name's mail away, however either is spelled" (local: Text, tag: Text) {
+  known = each("{local}", "Ann", "JOSE\u{301}", "c++")
+  name = Address.parse("{known}@example.com")?.name else return
+  tagged = Address.parse("{known}+{each("", "\u{301}", "\u{338}")}{tag}@Example.COM") else return
+  var rules = Rules.new()
+  rules.add_domain(name.domain)
+  rules.add_catchall(name.domain, addresses_of("x@far.example"))
+  rules.add_mailbox(name)
+  expect rules.lookup(tagged) == :mailbox(name)
+}
+
 test "the longest known name wins" {
   expect first_step("ann+work") == "alias ann+work@example.com"
   expect first_step("ann+work+urgent") == "alias ann+work@example.com"

@@ -26,6 +26,11 @@ fn complaint(lines: Str) -> Text {
   "accepted"
 }
 
+fn is_accepted(text: Str) -> Bool {
+  _ = parse(text) catch _ { return false }
+  true
+}
+
 test "each kind of rule is read, and comments aren't" {
   expect parse(sample) == sample_rules()
   expect parse("") == Rules.new()
@@ -39,6 +44,28 @@ test "the order of the lines makes no difference" (swaps: List<(u8, u8)>) {
   var lines = sample.lines()
   for (a, b) in swaps { lines.swap(Int(a) % lines.size, Int(b) % lines.size) }
   expect parse(lines.join("\n")) == sample_rules()
+}
+
+test "a file is refused for just the reasons that README.md gives, in any order of its lines" {
+  choices: List<Text> = [
+    "domain x.test",
+    "domain y.test",
+    "mailbox a@x.test",
+    "forward a@x.test -> b@far.test",
+    "alias a@x.test -> b@far.test",
+    "alias b@y.test -> a@x.test",
+    "catchall x.test -> b@far.test",
+  ]
+
+  for code in 0..7 * 7 * 7 * 7 {
+    lines = [1, 7, 49, 343].map(place => choices[code / place % 7])
+    [x, y, mailbox, forward, alias, other_alias, catchall] =
+      choices.map(choice => lines.count(line => line == choice)) else panic("there are seven")
+    is_hosted = (x > 0 or mailbox + forward + alias + catchall == 0) and (y > 0 or other_alias == 0)
+    is_repeated = [forward, alias, other_alias, catchall].any(count => count > 1)
+    fits_mailbox = if mailbox > 0 { alias == 0 } else { forward == 0 }
+    expect is_accepted(lines.join("\n")) == (is_hosted and not is_repeated and fits_mailbox)
+  }
 }
 
 test "a line that can't be read is named" {
