@@ -31,6 +31,15 @@ pub spec fn is_listed(circles: [List<Int>], node: Int) -> Bool {
   any circle in circles { circle.has(node) }
 }
 
+// Whether no node is listed twice, in one circle or in two.
+pub spec fn are_apart(circles: [List<Int>]) -> Bool {
+  every i, circle in circles {
+    circle.all_distinct(node => node) and every j in 0..i {
+      every node in circle { not circles[j].has(node) }
+    }
+  }
+}
+
 pub spec fn misses_none(edges: [List<Int>], circles: [List<Int>]) -> Bool {
   every nodes: List<Int> {
     if is_endless(edges, nodes) {
@@ -47,6 +56,7 @@ pub fn find_circles(edges: [List<Int>]) -> List<List<Int>> {
   require edges.all(targets => targets.all(target => 0 <= target < edges.size))
 
   claim every circle in result { is_circle(edges, circle) }
+  claim are_apart(result)
   claim every nodes: List<Int> {
     if is_endless(edges, nodes) {
       any node in nodes { is_listed(result, node) }
@@ -75,6 +85,7 @@ pub fn find_circles(edges: [List<Int>]) -> List<List<Int>> {
     invariant is_ranked(edges, marks, circles, ranks)
     invariant top_rank >= 0 and every rank in ranks { rank <= top_rank }
     invariant every circle in circles { is_circle(edges, circle) }
+    invariant are_apart(circles) and are_finished(marks, circles)
 
     if marks[root] is not :unseen { continue }
     marks[root] = :on_path(0)
@@ -86,6 +97,7 @@ pub fn find_circles(edges: [List<Int>]) -> List<List<Int>> {
       invariant is_ranked(edges, marks, circles, ranks)
       invariant top_rank >= 0 and every rank in ranks { rank <= top_rank }
       invariant every circle in circles { is_circle(edges, circle) }
+      invariant are_apart(circles) and are_finished(marks, circles)
       decreases (
         marks.count(mark => mark is :unseen),
         path.size,

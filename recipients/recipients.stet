@@ -92,6 +92,9 @@ pub fn expand_partial(rules: Rules, address: Address) -> Expansion {
   // Each loop is real, and each real one is reported or shares a rule with one that is.
   claim are_loops_of(rules, reached, result.loops)
 
+  // No rule is reported twice, in one loop or in two.
+  claim are_loops_apart(result.loops)
+
   // Mail never vanishes.
   claim result.destinations.size + result.loops.size + result.unknown.size > 0
 
@@ -210,6 +213,7 @@ fn loops_among(rules: Rules, steps: Set<Step>) -> List<Loop> {
 
   claim never panics
   claim are_loops_of(rules, steps.keys(), result)
+  claim are_loops_apart(result)
   claim if has_every_next and result.is_empty() and steps.size > 0 {
     any step in steps { rules.keeps_copy(step) or rules.next_steps(step).is_empty() }
   }
@@ -230,6 +234,7 @@ fn loops_among(rules: Rules, steps: Set<Step>) -> List<Loop> {
     no_loop_is_missed(rules, nodes, edges, found, loops, path)
   }
 
+  proof loops_stay_apart(nodes, found, loops)
   proof some_node_is_an_end(edges, found)
   loops
 }
@@ -283,6 +288,14 @@ spec fn are_loops_of(rules: Rules, steps: [Step], loops: [Loop]) -> Bool {
   (every found in loops { is_loop(rules, steps, found.path) }) and every path: List<Step> {
     if is_loop(rules, steps, path) {
       any step in path { is_reported(loops, step) }
+    }
+  }
+}
+
+spec fn are_loops_apart(loops: [Loop]) -> Bool {
+  every i, found in loops {
+    found.path.all_distinct(step => step) and every j in 0..i {
+      every step in found.path { not loops[j].path.has(step) }
     }
   }
 }

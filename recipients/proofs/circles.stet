@@ -21,6 +21,12 @@ spec fn is_finished(marks: [Mark], node: Int) -> Bool {
   0 <= node < marks.size and marks[node] is :finished
 }
 
+spec fn are_finished(marks: [Mark], circles: [List<Int>]) -> Bool {
+  every circle in circles {
+    every node in circle { is_finished(marks, node) }
+  }
+}
+
 spec fn is_ranked(edges: [List<Int>], marks: [Mark], circles: [List<Int>], ranks: [Int]) -> Bool {
   ranks.size == edges.size
     and marks.size == edges.size

@@ -45,6 +45,25 @@ proof fn no_loop_is_missed(
   meets_a_circle(edges, found, numbers)
 }
 
+// Different numbers stand for different steps.
+proof fn loops_stay_apart(nodes: List<Step>, found: [List<Int>], loops: [Loop]) {
+  require nodes.all_distinct(step => step), circles.are_apart(found), loops.size == found.size
+  require every i, circle in found {
+    loops[i].path.size == circle.size
+      and every at, node in circle { 0 <= node < nodes.size and loops[i].path[at] == nodes[node] }
+  }
+
+  claim are_loops_apart(loops)
+
+  prove every i, circle in found {
+    every j in 0..i {
+      every a, node in circle {
+        every b, other in found[j] { node != other and loops[i].path[a] != loops[j].path[b] }
+      }
+    }
+  }
+}
+
 // A walk that meets no circle has to stop somewhere.
 proof fn some_node_is_an_end(edges: List<List<Int>>, found: [List<Int>]) {
   require circles.is_graph(edges), circles.misses_none(edges, found)
