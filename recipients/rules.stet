@@ -234,6 +234,16 @@ internal fn Rules.keeps_copy(self, step: Step) -> Bool {
 }
 
 fn Rules.targets_of(self, step: Step) -> [Address] {
+  // The claims about expansion call this too, so it's tied to the rules that were accepted.
+  claim every targets: List<Address> {
+    (targets.size > 0 and result == targets) == match step {
+      :alias(name) => @has(:alias(name, targets))
+      :forward(name) => @has(:forward(name, targets))
+      :catchall(domain) => @has(:catchall(domain, targets))
+      :mailbox(_) | :remote(_) | :unknown(_) => false
+    }
+  }
+
   match step {
     :alias(name) => if @names.get(name) is some(:alias(targets)) { return targets }
     :forward(name) => if @names.get(name) is some(:forward(targets)) { return targets }
