@@ -157,6 +157,7 @@ fn reached_steps(rules: Rules, address: Address) -> Set<Step> {
 
     decreases (rules_left.size, steps.size - done)
 
+    // Either this step is a rule, which is taken only once, or it's an end, which adds no steps.
     spec current = steps.keys()[done]
     spec before = steps.keys()
     spec were_left = rules_left

@@ -54,14 +54,6 @@ proof fn loops_stay_apart(nodes: List<Step>, found: [List<Int>], loops: [Loop]) 
   }
 
   claim are_loops_apart(loops)
-
-  prove every i, circle in found {
-    every j in 0..i {
-      every a, node in circle {
-        every b, other in found[j] { node != other and loops[i].path[a] != loops[j].path[b] }
-      }
-    }
-  }
 }
 
 // A walk that meets no circle has to stop somewhere.

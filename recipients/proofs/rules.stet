@@ -34,7 +34,6 @@ pub proof fn the_order_of_rules_is_ignored(a: Rules, b: Rules, address: Address,
   }
 
   prove a.has(:domain(address.name.domain)) == b.has(:domain(address.name.domain))
-  prove every name: Name { a.names.has(name) == b.names.has(name) } by { same_entry(a, b, name) }
   prove a.known_name(address.name) == b.known_name(address.name)
 }
 
