@@ -10,6 +10,8 @@
   order would silently switch one of the two off. A forward is the way to redirect a mailbox.
 - **Are `Bob@far.example` and `bob@far.example` one destination?** RFC 5321 lets the other server
   tell them apart, but hardly any does. We say they're one, and pass on the spelling met first.
+- **What if an address fits in 254 bytes only as it was typed?** Its lower-case or `xn--` form can
+  be longer. We refuse it, since that form is the one that we print.
 
 ## Rules that must always hold
 1. Everyone that my rules lead to gets the message, and nobody else does.
@@ -19,6 +21,10 @@
 5. A circle of rules that just passes mail around is reported, with a path that really is one.
 6. Mail never vanishes: every address gives a destination, a loop or an unknown name.
 7. When several rules match, the documented order decides, and not the order they were written in.
+8. A rule that I add is kept, leaves my other rules alone, and takes no mail for a domain that I
+   don't host.
+9. No address that a stranger sends can make the library panic or run forever.
+10. A name that's printed can be read back, as the same name.
 
 ## Other rules that a user would notice
 - A tag only chooses the rule. It isn't passed on to targets or kept in a mailbox destination, so
@@ -29,8 +35,8 @@
 - Destinations are listed nearest first, and then in the order that the targets were written.
 - An address is bare and has up to 254 bytes, as in SMTP. Display names, angle brackets, quoted
   local parts, a missing domain (even for `postmaster`) and a dot at the end are refused.
-- An address is also refused if its printed name would be: if that has over 254 bytes once it's in
-  lower case with an ASCII domain, or has a Greek question mark, which is a semicolon.
+- An address is also refused if its printed name would be, so a Greek question mark counts as the
+  semicolon that it becomes.
 - Addresses may be international. It doesn't matter how an accent was typed, or whether a domain is
   in its `xn--` form. A domain that has no such form is refused.
 - A domain may be an IP address in brackets. All spellings of one IPv6 address are one domain, and

@@ -85,21 +85,36 @@ loops that share a rule only one is reported, so mending it may show another.
 
 ## What's proved, and what's tested
 
-Proved, for any rules and any address that have been read, whenever the call returns:
+Proved, for any rules and any address that have been read:
 
-- The known name, tag, catchall and unknown cases apply in the order above, and a catchall never
-  takes mail meant for a known name, tagged or not.
+- Each `add_…` call is accepted exactly when it should be: the domain is hosted, there are targets,
+  a forward has a mailbox, and no other rule is in the way. Then that rule is in force, every
+  earlier one still is, and there's no other. A rule that's refused changes nothing.
+- Once a file's lines have been read and accepted, the rules in force are exactly theirs. The order
+  that rules came in doesn't change which one an address meets, or where that one sends it.
+- All five cases apply in the order above. An address is remote exactly when its domain isn't
+  hosted, and a catchall never takes mail meant for a known name, tagged or not.
 - The destinations and unknown names are exactly those that the rules lead to, and no destination
   appears twice.
 - A mailbox that forwards to itself gets local delivery, and is never part of a loop.
 - Each reported loop is a real circle that the mail reaches. Every such circle is reported, or
-  shares a rule with one that is.
+  shares a rule with one that is. No rule is reported twice.
 - Mail never vanishes: there's always a destination, a loop or an unknown name. `expand` succeeds
   exactly when there's no loop and no unknown name.
-- A rule that's refused changes nothing.
 
-Only tested: reading addresses, and so which spellings count as the same; reading the rules file;
-which rules are refused, and that accepted ones are stored under hosted domains and leave the others
-alone; the order of the results; that reported loops don't overlap; that expansion always ends
-without a panic; and the command. The tests compare the library with a slow model on random rules,
-and run the command on chains, loops and lists of 100,000 addresses.
+Proved for any input at all: nothing in the library panics, and `Address.parse`, `expand` and
+`expand_partial` always end. These proofs don't cover running out of memory or say how long a call
+takes, and they trust the claims of Stet's own libraries. `stet add` still mentions 2 loops that may
+not terminate, since it doesn't read claims. Those are the two that are proved to end, so your own
+program can say `must not panic` and `must terminate`.
+
+Only tested:
+
+- Which text is an address, which spellings count as the same, and that a printed name reads back
+  as itself. The proofs begin from the names that were read.
+- Reading a line of the rules file as a rule, and that a good file is accepted in any order.
+- Which reason and line number a refusal gives.
+- The order of the results, which spelling of a remote address is passed on, and that an unknown
+  name is listed once. These are compared with a slow model on random rules.
+- The command, which is also run on chains, loops and lists of 100,000 addresses.
+- That a project which adds the library passes its own proofs.
