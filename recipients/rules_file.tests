@@ -40,6 +40,10 @@ test "tabs, Windows line endings and a byte-order mark make no difference" {
   expect parse("\u{feff}{sample.replace("\n", "\r\n").replace(" ", "\t")}") == sample_rules()
 }
 
+test "a comment doesn't swallow the rules after a lone carriage return" {
+  expect parse("# office\rdomain x.test\rmailbox a@x.test\r") fails BadLine { number: 1, .. }
+}
+
 test "the order of the lines makes no difference" (swaps: List<(u8, u8)>) {
   var lines = sample.lines()
   for (a, b) in swaps { lines.swap(Int(a) % lines.size, Int(b) % lines.size) }
