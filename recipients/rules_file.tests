@@ -44,6 +44,39 @@ test "a comment doesn't swallow the rules after a lone carriage return" {
   expect parse("# office\rdomain x.test\rmailbox a@x.test\r") fails BadLine { number: 1, .. }
 }
 
+// All that Unicode counts as ending a line.
+table Ending          | spelling: Str {
+  lf                  | "\n"
+  cr_lf               | "\r\n"
+  cr                  | "\r"
+  vertical_tab        | "\u{b}"
+  form_feed           | "\u{c}"
+  next_line           | "\u{85}"
+  line_separator      | "\u{2028}"
+  paragraph_separator | "\u{2029}"
+}
+
+test "every rule is read, or the first line whose end is in doubt is named" (
+  gaps: [(Bool, Ending); 3],
+) {
+  lines = ["domain x.test", "mailbox a@x.test", "mailbox b@x.test", "mailbox c@x.test"]
+  var text = "{lines[0]}"
+  for i, (has_comment, ending) in gaps {
+    text.add("{if has_comment { " # a note" } else { "" }}{ending.spelling}{lines[i + 1]}")
+  }
+
+  if gaps.find_where(((_, ending)) => ending is not :lf | :cr_lf) is some(at) {
+    expect parse(text) fails BadLine { number, .. } and number == at + 1
+  } else {
+    expect parse(text) == parse(lines.join("\n"))
+  }
+}
+
+test "a line break with nothing to hide is harmless" {
+  ending = each(Ending.all).spelling
+  expect parse("{sample}{ending}\n\u{c}\n\u{c}# page two\r\r\n") == sample_rules()
+}
+
 test "the order of the lines makes no difference" (swaps: List<(u8, u8)>) {
   var lines = sample.lines()
   for (a, b) in swaps { lines.swap(Int(a) % lines.size, Int(b) % lines.size) }
