@@ -45,4 +45,6 @@
 - Repeating a `domain` or a `mailbox` line does nothing.
 - After the start of a line, a word such as `#ann@example.com` is refused, since it could be an
   address or a comment. So an address that begins with `#` can't be written in a rules file.
+- A rules file is refused if any other line break than LF or CR LF, such as a lone CR, has text on
+  both sides of it in one line, even in a comment.
 - The command checks all of its addresses and the whole file before it prints anything.

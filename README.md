@@ -52,8 +52,8 @@ fn main() {
 
 ## The rules file
 
-One rule on each line, in any order. Commas or spaces separate targets, and a word that begins with
-`#` starts a comment.
+One rule on each line, in any order. Lines end with LF or CR LF. Commas or spaces separate targets,
+and a word that begins with `#` starts a comment.
 
     domain   example.com                                            # hosted here
     mailbox  ann@example.com                                        # a real mailbox

@@ -10,6 +10,7 @@ pub module
 
 must not panic
 
+import unicode
 import ./recipients { Address, Domain, Name, Refusal, Rules }
 import ./rules { Rule }
 
@@ -28,6 +29,7 @@ pub type Problem =
   | bad_address(Text)
   | bad_domain(Text)
   | unclear_comment(Text)
+  | unclear_line_break
   | refused(Refusal)
 
 pub Problem is Shown {
@@ -38,6 +40,7 @@ pub Problem is Shown {
       :bad_address(word) => "'{word}' isn't an email address"
       :bad_domain(word) => "'{word}' isn't a domain"
       :unclear_comment(word) => "'{word}' could be an address; to make it a comment, write '# '"
+      :unclear_line_break => "it has a line break that isn't LF or CR LF"
       :refused(refusal) => "{refusal}"
     }
   }
@@ -89,11 +92,18 @@ fn rules_of(take lines: List<Line>) -> Rules fails BadLine {
 
 // Returns none for a line with no rule.
 fn parse_line(text: Str, number: Int) -> Line? {
+  // Editors disagree on whether these end a line, so a comment could hide a rule or let one out.
+  if unicode.trim(text).chars.any(is_line_break) { fail Problem.unclear_line_break }
+
   spaced = text.replace(",", " ")
   words = words_before_comment(spaced)
   first = try words.first()
   keyword = Keyword.from_name(first) else fail Problem.unknown_keyword(first)
   Line { number, stage: keyword.stage, rule: parse_rule(keyword, words[1..]) }
+}
+
+fn is_line_break(c: Char) -> Bool {
+  c is '\r' | '\u{b}' | '\u{c}' | '\u{85}' | '\u{2028}' | '\u{2029}'
 }
 
 fn words_before_comment(line: Str) -> List<Str> {

@@ -115,6 +115,8 @@ test "a line that can't be read is named" {
   expect complaint("catchall @x.test -> a@x.test") == "line 3: '@x.test' isn't a domain"
   expect complaint("alias b@x.test -> a@x.test, #c@x.test")
     == "line 3: '#c@x.test' could be an address; to make it a comment, write '# '"
+  expect complaint("# b\u{2028}mailbox b@x.test")
+    == "line 3: it has a line break that isn't LF or CR LF"
 }
 
 test "a rule that's refused is named by its own line" {
