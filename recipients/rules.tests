@@ -37,6 +37,12 @@ test "no tag takes a name's mail away, however either is spelled" (local: Text, 
   expect rules.lookup(tagged) == :mailbox(name)
 }
 
+test "a dotted capital I and its lower case are one name" {
+  var rules = office()
+  rules.add_mailbox(name_of("İpek"))
+  expect rules.lookup(address_of("i\u{307}pek")) == :mailbox(name_of("İpek"))
+}
+
 test "the longest known name wins" {
   expect first_step("ann+work") == "alias ann+work@example.com"
   expect first_step("ann+work+urgent") == "alias ann+work@example.com"
