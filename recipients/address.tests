@@ -15,6 +15,9 @@ test "an IPv6 literal has one name, however it's spelled" {
 
 test "different people keep different names" {
   expect name_of("straße@example.com") != name_of("strasse@example.com")
+  expect name_of("ᾳ@example.com") != name_of("αι@example.com")
+  expect name_of("İpek@example.com") != name_of("ipek@example.com")
+  expect name_of("ışık@example.com") != name_of("işik@example.com")
   expect name_of("a.b@example.com") != name_of("ab@example.com")
 }
 

@@ -1,3 +1,4 @@
+import unicode
 import ./helpers { address_of, addresses_of, domain_of, name_of }
 
 fn office() -> Rules {
@@ -41,6 +42,34 @@ test "a dotted capital I and its lower case are one name" {
   var rules = office()
   rules.add_mailbox(name_of("İpek"))
   expect rules.lookup(address_of("i\u{307}pek")) == :mailbox(name_of("İpek"))
+}
+
+// Every way to write a letter and its accents: in either case, and typed together or apart.
+fn spellings_of(letter: Char, accents: Str) -> List<Text> {
+  cases = [letter, unicode.lower_char(letter), unicode.upper_char(letter)]
+  cases.flat_map(cased => ["{cased}{accents}", unicode.nfc("{cased}{accents}")])
+}
+
+test "a catchall takes no mail for a known name, in any case and however its accents are typed" {
+  extra_accent = each("", "\u{301}", "\u{307}", "\u{323}", "\u{345}")
+  for code in 0..0x30000 {
+    c = Char.of(u32(code)) else continue
+    parts = unicode.nfd("{c}")
+    letter = parts.char_list()[0]
+    if not unicode.is_upper(letter) and not unicode.is_lower(letter) { continue }
+
+    // The Turkish ı isn't i, though the capital of both is I.
+    if letter == 'ı' { continue }
+    known = name_of("{c}{extra_accent}")
+    var rules = Rules.new()
+    rules.add_domain(known.domain)
+    rules.add_catchall(known.domain, addresses_of("x@far.example"))
+    rules.add_mailbox(known)
+    for spelling in spellings_of(letter, "{parts[letter.utf8_size()..]}{extra_accent}") {
+      expect rules.lookup(address_of(spelling)) == :mailbox(known)
+      expect rules.lookup(address_of("{spelling}+tag")) == :mailbox(known)
+    }
+  }
 }
 
 test "the longest known name wins" {
