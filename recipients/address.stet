@@ -85,4 +85,9 @@ fn is_local_char(c: Char) -> Bool {
 
 // Ignores case, and how an accent was typed. Full folding would also make straße into strasse,
 // which may be someone else.
-fn fold(local: Str) -> Text { unicode.nfc(unicode.fold_simple(unicode.nfc(local))) }
+fn fold(local: Str) -> Text {
+  // A letter is lowered apart from its accents, since some pairs, such as İ, have only one case.
+  // They're joined again before folding, which would make a loose iota subscript into a letter.
+  lower = unicode.nfc(unicode.lower_simple(unicode.nfd(local)))
+  unicode.nfc(unicode.fold_simple(lower))
+}

@@ -60,6 +60,9 @@ test "a catchall takes no mail for a known name, in any case and however its acc
 
     // The Turkish ı isn't i, though the capital of both is I.
     if letter == 'ı' { continue }
+
+    // The iota subscript has a capital, but it's an accent, so another one doesn't belong to it.
+    if letter == '\u{345}' and not extra_accent.is_empty() { continue }
     known = name_of("{c}{extra_accent}")
     var rules = Rules.new()
     rules.add_domain(known.domain)
