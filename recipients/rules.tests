@@ -87,6 +87,13 @@ test "a catchall takes only its own domain's unknown names" {
   expect first_step("Ann+X@sub.example.com") == "remote Ann+X@sub.example.com"
 }
 
+test "mail for a hosted IPv4 address isn't relayed under another spelling" {
+  var rules = office()
+  rules.add_domain(domain_of("[192.0.2.1]"))
+  address = Address.parse("ann@[{each("192.0.2.001", "IPv6:192.0.2.1")}]") else return
+  expect rules.lookup(address) is not :remote(_)
+}
+
 test "a rule needs a hosted domain" {
   var rules = office()
   far = name_of("ann@far.example")
