@@ -13,6 +13,19 @@ test "an IPv6 literal has one name, however it's spelled" {
   expect name_of("ann@[{literal}]") == "ann@[ipv6:a::1]"
 }
 
+// Only one spelling of each address is accepted, so none can escape a hosted one's rules.
+test "numbers in brackets are a domain only if they're a plain IPv4 address" {
+  numbers = ["0", "8", "255", "", "00", "010", "256", "0x8"]
+  tag = each("", "IPv6:")
+  count = each(1..=5)
+  for code in 0..numbers.size.pow(count) {
+    choices = List.filled_by(count, place => code / numbers.size.pow(place) % numbers.size)
+    literal = "[{tag}{choices.map(choice => numbers[choice]).join(".")}]"
+    is_plain = tag.is_empty() and count == 4 and choices.all(choice => choice < 3)
+    expect name_of("ann@{literal}") == if is_plain { "ann@{literal}" } else { none }
+  }
+}
+
 test "different people keep different names" {
   expect name_of("straße@example.com") != name_of("strasse@example.com")
   expect name_of("ᾳ@example.com") != name_of("αι@example.com")
