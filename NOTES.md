@@ -39,8 +39,9 @@
   semicolon that it becomes.
 - Addresses may be international. It doesn't matter how an accent was typed, or whether a domain is
   in its `xn--` form. A domain that has no such form is refused.
-- A domain may be an IP address in brackets. All spellings of one IPv6 address are one domain, and
-  an `[IPv6:…]` that doesn't hold an IP address is refused.
+- A domain may be an IP address in brackets: four numbers with no leading zeros, or `IPv6:` and an
+  IPv6 address. Anything else in brackets is refused. All spellings of one IPv6 address are one
+  domain.
 - Mailboxes, unknown names and the rules in a loop are printed in lower case, with ASCII domains.
 - Repeating a `domain` or a `mailbox` line does nothing.
 - After the start of a line, a word such as `#ann@example.com` is refused, since it could be an

@@ -34,11 +34,7 @@ pub Address is Shown {
 }
 
 pub fn Domain.parse(text: Str) -> Domain? {
-  // smtp takes this tag in only one case, and would keep each spelling of the number apart.
-  if text.lower_ascii().strip_prefix("[ipv6:") is some(rest) {
-    ip = try addr.parse(try rest.strip_suffix("]"))
-    return Domain { ascii: "[ipv6:{ip}]" }
-  }
+  if text.strip_prefix("[") is some(rest) { return parse_literal(try rest.strip_suffix("]")) }
 
   // smtp only reads a domain as part of an address.
   address = try smtp.Address.parse_international("x@{text}")
@@ -48,6 +44,18 @@ pub fn Domain.parse(text: Str) -> Domain? {
   // A domain with no ASCII form could look like a hosted one and still escape its rules.
   if not ascii.is_ascii() { return none }
   Domain { ascii: ascii.lower_ascii() }
+}
+
+// Reads the IP address between a domain's brackets. smtp would check only its characters, and keep
+// each spelling apart. Leading zeros are refused in IPv4, since some servers read them as octal.
+fn parse_literal(text: Str) -> Domain? {
+  lower = text.lower_ascii()
+  ip = try addr.parse(lower.trim_prefix("ipv6:"))
+  match (lower.starts_with("ipv6:"), ip) {
+    (false, :v4(_)) => Domain { ascii: "[{ip}]" }
+    (true, :v6(_, _)) => Domain { ascii: "[ipv6:{ip}]" }
+    else => none
+  }
 }
 
 // Reads a bare address such as ann+news@example.com. Display names, angle brackets and quoted

@@ -60,6 +60,7 @@ test "anything but one bare address is refused" {
     "ann@[IPv6:::1",
     "ann@[IPv6:::1]x",
     "ann@[IPv6:1:2]",
+    "ann@[::1]",
     "ann@[IPv6:fe80::1%eth0]",
     "ann smith@example.com",
     "ann\u{a0}@example.com",

@@ -90,8 +90,8 @@ test "a catchall takes only its own domain's unknown names" {
 test "mail for a hosted IPv4 address isn't relayed under another spelling" {
   var rules = office()
   rules.add_domain(domain_of("[192.0.2.1]"))
-  address = Address.parse("ann@[{each("192.0.2.001", "IPv6:192.0.2.1")}]") else return
-  expect rules.lookup(address) is not :remote(_)
+  address = Address.parse("ann@[{each("192.0.2.001", "IPv6:192.0.2.1")}]")
+  expect address.map(found => rules.lookup(found)) is not some(:remote(_))
 }
 
 test "a rule needs a hosted domain" {
