@@ -69,3 +69,16 @@ test "output that's lost exits with 3" with scenarios {
     expect process.wait_for_exit(1m) == 3
   })
 }
+
+test "help is printed, and exits with 3 if it's lost" with scenarios {
+  with_tool(() => {
+    help = run_command("--help")
+    expect help.exit_code == 0 and help.stderr.is_empty()
+    expect help.stdout.starts_with("usage: expand-recipients RULES ADDRESS...\n")
+    expect help.stdout.ends_with("  -h, --help\n")
+
+    process = start_command("--help")
+    process.close_output()
+    expect process.wait_for_exit(1m) == 3
+  })
+}
