@@ -35,6 +35,10 @@ fn describe(address: Address, expansion: Expansion) -> Text {
   text
 }
 
+fn print(text: Str) {
+  io.write_stdout(text) catch e { fail Failure.output_lost("the output is incomplete: {e}") }
+}
+
 // Returns whether all of the mail can be delivered.
 fn run(options: Options) -> Bool {
   addresses = options.addresses.map(text => parse_address(text))
@@ -43,9 +47,7 @@ fn run(options: Options) -> Bool {
   for address in addresses {
     expansion = recipients.expand_partial(rules, address)
     if not expansion.is_complete() { is_complete = false }
-    io.write_stdout(describe(address, expansion)) catch e {
-      fail Failure.output_lost("the output is incomplete: {e}")
-    }
+    print(describe(address, expansion))
   }
 
   is_complete
@@ -55,14 +57,22 @@ fn report(exit_code: u8, message: Str) -> u8 {
   io.report(exit_code, "expand-recipients: {system.unquoted_line(message)}")
 }
 
+fn run_command_line() -> u8 {
+  // cli would print the help with its own exit codes for lost output.
+  options = cli.read<Options>("expand-recipients", prints_help: false) catch e {
+    if e.reason is not :help { return cli.report(e) }
+    for line in e.help { print("{line}\n") }
+    return 0
+  }
+
+  if run(options) { 0 } else { 1 }
+}
+
 fn main() -> u8 {
-  options = cli.read<Options>("expand-recipients") catch e { return cli.report(e) }
-  is_complete = run(options) catch failure {
-    return match failure {
+  run_command_line() catch failure {
+    match failure {
       :bad_input(message) => report(2, message)
       :output_lost(message) => report(3, message)
     }
   }
-
-  if is_complete { 0 } else { 1 }
 }
