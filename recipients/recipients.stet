@@ -68,6 +68,7 @@ pub fn expand(rules: Rules, address: Address) -> List<Destination> fails Incompl
 
   claim succeeds == (whole.loops.is_empty() and whole.unknown.is_empty())
   claim if succeeds { result == whole.destinations and not result.is_empty() }
+  claim if fails Incomplete { expansion } { expansion == whole }
   claim never panics
   claim terminates
 
