@@ -57,8 +57,24 @@ type Line { number: Int, stage: Int, rule: Rule }
 
 // One bad line refuses the whole text, since mail would go astray under the rest.
 pub fn parse(text: Str) -> Rules fails BadLine {
+  spec texts = text.trim_prefix("\u{feff}").lines()
+
+  // No line is skipped, and the rules in force are exactly those that the lines give.
+  claim if succeeds {
+    every index, line in texts { parse_line(line, index + 1) succeeds }
+  }
+
+  claim if succeeds {
+    every rule: Rule { result.has(rule) == is_given(texts, rule) }
+  }
+
   var lines = List<Line>()
   for index, line in text.trim_prefix("\u{feff}").lines() {
+    invariant every at in 0..index { parse_line(texts[at], at + 1) succeeds }
+    invariant every rule: Rule {
+      is_given(texts[..index], rule) == any found in lines { found.rule == rule }
+    }
+
     number = index + 1
     parsed = parse_line(line, number) catch problem { fail BadLine { number, problem } }
     if take parsed is some(found) { lines.push(found) }
@@ -147,5 +163,11 @@ fn add(edit rules: Rules, rule: Rule) {
     :forward(name, targets) => rules.add_forward(name, targets)
     :alias(name, targets) => rules.add_alias(name, targets)
     :catchall(domain, targets) => rules.add_catchall(domain, targets)
+  }
+}
+
+spec fn is_given(texts: [Str], rule: Rule) -> Bool {
+  any index, text in texts {
+    parse_line(text, index + 1) returns some(line) and line.rule == rule
   }
 }
