@@ -12,13 +12,31 @@
   tell them apart, but hardly any does. We say they're one, and pass on the spelling met first.
 - **What if an address fits in 254 bytes only as it was typed?** Its lower-case or `xn--` form can
   be longer. We refuse it, since that form is the one that we print.
+- **Should every loop be listed, if several share a rule?** With `alias a -> b, c`, `alias b -> a`
+  and `alias c -> a`, we report only the one through b, since there can be exponentially many. We
+  could also name every rule that's on any loop, so that all can be mended at once.
+- **Is `STRASSE` mail for `straße`, or `IŞIK` for `ışık`?** We say no, since they're also the
+  capitals of `strasse` and `işik`, who may be other people. So a catchall takes that mail, and
+  `ipek` isn't `İpek` either. Matching them would mean that one domain couldn't have both names.
+  Likewise `ΟΔΌΣ.example` isn't `οδός.example`, as in DNS.
+- **Should an invisible character make a different name?** We refuse a zero-width space, but accept
+  invisible marks and letters, such as U+FE0F, which emoji use. `ann` with one isn't `ann`, so a
+  catchall takes it. We could refuse those too, or ignore them.
+- **Should we accept a bare `postmaster`, or a quoted name such as `"ann"@example.com`?** RFC 5321
+  has a server accept both. We refuse them, so the server has to add a domain or take off the
+  quotes before it calls.
+- **Is `[IPv6:::ffff:192.0.2.1]` the domain `[192.0.2.1]`?** It's the same host, but we keep the two
+  apart, as we do any two names of one host. Hosting both takes two `domain` lines.
+- **Does the rules file need a way to write an address that begins with `#`?** It has none, so such
+  a name can only be added by a call. An escape would allow it.
 
 ## Rules that must always hold
 1. Everyone that my rules lead to gets the message, and nobody else does.
 2. Nobody gets it twice, however many routes reach them.
 3. A catchall never takes mail meant for a known name, tagged or not.
 4. If my mailbox forwards to itself, I keep a copy, and that is never called a loop.
-5. A circle of rules that just passes mail around is reported, with a path that really is one.
+5. A circle of rules that just passes mail around is reported, or shares a rule with one that is,
+   and each path that's reported really is a circle.
 6. Mail never vanishes: every address gives a destination, a loop or an unknown name.
 7. When several rules match, the documented order decides, and not the order they were written in.
 8. A rule that I add is kept, leaves my other rules alone, and takes no mail for a domain that I
@@ -43,9 +61,10 @@
   IPv6 address. Anything else in brackets is refused. All spellings of one IPv6 address are one
   domain.
 - Mailboxes, unknown names and the rules in a loop are printed in lower case, with ASCII domains.
+  That's Unicode's folded case, in which a final `ς` is `σ`, and Cherokee is in capitals.
 - Repeating a `domain` or a `mailbox` line does nothing.
 - After the start of a line, a word such as `#ann@example.com` is refused, since it could be an
   address or a comment. So an address that begins with `#` can't be written in a rules file.
-- A rules file is refused if any other line break than LF or CR LF, such as a lone CR, has text on
-  both sides of it in one line, even in a comment.
+- A line of a rules file is refused if it has a lone CR, or another of Unicode's line breaks, with
+  text on both sides, even in a comment.
 - The command checks all of its addresses and the whole file before it prints anything.

@@ -90,8 +90,9 @@ Proved, for any rules and any address that have been read:
 - Each `add_…` call is accepted exactly when it should be: the domain is hosted, there are targets,
   a forward has a mailbox, and no other rule is in the way. Then that rule is in force, every
   earlier one still is, and there's no other. A rule that's refused changes nothing.
-- Once a file's lines have been read and accepted, the rules in force are exactly theirs. The order
-  that rules came in doesn't change which one an address meets, or where that one sends it.
+- If a file is accepted, none of its lines was skipped, and the rules in force are exactly those
+  that were read from them. The order that rules came in doesn't change which one an address meets,
+  or where that one sends it.
 - All five cases apply in the order above. An address is remote exactly when its domain isn't
   hosted, and a catchall never takes mail meant for a known name, tagged or not.
 - The destinations and unknown names are exactly those that the rules lead to, and no destination
@@ -100,7 +101,8 @@ Proved, for any rules and any address that have been read:
 - Each reported loop is a real circle that the mail reaches. Every such circle is reported, or
   shares a rule with one that is. No rule is reported twice.
 - Mail never vanishes: there's always a destination, a loop or an unknown name. `expand` succeeds
-  exactly when there's no loop and no unknown name.
+  exactly when there's no loop and no unknown name, and otherwise its failure holds all that
+  `expand_partial` returns.
 
 Proved for any input at all: nothing in the library panics, and `Address.parse`, `expand` and
 `expand_partial` always end. These proofs don't cover running out of memory or say how long a call
@@ -112,7 +114,8 @@ Only tested:
 
 - Which text is an address, which spellings count as the same, and that a printed name reads back
   as itself. The proofs begin from the names that were read.
-- Reading a line of the rules file as a rule, and that a good file is accepted in any order.
+- Where a line of the rules file ends, reading it as a rule or a comment, and that a good file is
+  accepted in any order.
 - Which reason and line number a refusal gives.
 - The order of the results, which spelling of a remote address is passed on, and that an unknown
   name is listed once. These are compared with a slow model on random rules.
