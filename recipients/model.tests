@@ -1,7 +1,8 @@
 // Compares the library, from the text of the rules on, with a slow model of the README's words.
 // The model works on plain strings, and calls nothing of the library's.
 import random
-import ./recipients { Address, expand_partial }
+import ./helpers { address_of }
+import ./recipients { Address, expand_partial, plan_message }
 import ./rules_file
 
 const hosted: List<Text> = ["x.test", "y.test"]
@@ -101,12 +102,8 @@ fn Model.ends(self, step: Str, passed: List<Text>, route: List<Int>) -> List<(Li
 // Nearest first, and then in the order that the targets were written. Of those that differ only in
 // case, the first stays.
 fn Model.ends_in_order(self, first: Str) -> List<Text> {
-  var kept = List<Text>()
-  for (_, end) in @ends(first, [], []).sorted_by(((route, _)) => (route.size, route)) {
-    if not kept.any(earlier => earlier.equals_no_case_ascii(end)) { kept.push(end) }
-  }
-
-  kept
+  ends = @ends(first, [], []).sorted_by(((route, _)) => (route.size, route))
+  first_spellings(ends.map(((_, end)) => end))
 }
 
 fn check(model: Model, seed: u64, start: Str) {
@@ -148,4 +145,61 @@ test "and so it does under a fixed thousand sets of rules" {
     model = random_model(u64(seed))
     for start in addresses { check(model, u64(seed), start) }
   }
+}
+
+// Keeps the first of the texts that differ only in case.
+fn first_spellings(texts: [Text]) -> List<Text> {
+  var kept = List<Text>()
+  for text in texts {
+    if not kept.any(earlier => earlier.equals_no_case_ascii(text)) { kept.push(text) }
+  }
+
+  kept
+}
+
+fn Model.destinations(self, recipient: Str) -> List<Text> {
+  @ends_in_order(@first_step(recipient)).filter(end => not end.starts_with("unknown"))
+}
+
+// Each of a message's destinations, followed by the recipients that lead to it.
+fn Model.deliveries(self, given: [Text]) -> List<Text> {
+  var lines = List<Text>()
+  for destination in first_spellings(given.flat_map(recipient => @destinations(recipient))) {
+    lines.push(destination)
+    for recipient in first_spellings(given) {
+      if @destinations(recipient).any(end => end.equals_no_case_ascii(destination)) {
+        lines.push("for {recipient}")
+      }
+    }
+  }
+
+  lines
+}
+
+fn check_message(seed: u64) {
+  model = random_model(seed)
+  rules = rules_file.parse(model.file(seed))
+  var rng = random.new(~seed)
+  given = List.filled_by(rng.below(12), _ => addresses[rng.below(addresses.size)])
+  plan = plan_message(rules, given.map(text => address_of(text)))
+
+  expect model.deliveries(given) == plan.deliveries.flat_map(delivery => {
+    ["{delivery.destination}"] + delivery.arrivals.map(arrival => "for {arrival.recipient}")
+  })
+
+  // A recipient's problems are those that it has alone, which `check` compares with the model.
+  failing =
+    first_spellings(given).filter(text => not expand_partial(rules, address_of(text)).is_complete())
+  expect plan.failures.map(failure => "{failure.recipient}") == failing
+  for failure in plan.failures {
+    alone = expand_partial(rules, failure.recipient)
+    expect failure.loops == alone.loops and failure.unknown == alone.unknown
+    expect failure.is_partial == not model.destinations("{failure.recipient}").is_empty()
+  }
+}
+
+test "every message is planned as the model says" (seed: u64) { check_message(seed) }
+
+test "and so are a fixed thousand messages" {
+  for seed in 0..1000 { check_message(u64(seed)) }
 }

@@ -5,7 +5,7 @@ pub module
 // A mail server calls this on any address that a stranger sends.
 must not panic
 
-part proofs/recipients
+part message, proofs/recipients
 
 import ./address as addresses
 import ./circles

@@ -137,3 +137,66 @@ test "the failure's message has each problem" {
   expect expand(rules, address_of("a")) fails problem
     and "{problem}" == "loop alias a@example.com -> alias a@example.com; unknown ghost@example.com"
 }
+
+// Describes each delivery and then each failure in a line, leaving out example.com.
+fn planned(rules: Rules, recipients: Str) -> List<Text> {
+  plan = plan_message(rules, addresses_of(recipients))
+  deliveries = plan.deliveries.map(delivery => {
+    arrivals = delivery.arrivals.map(arrival => "{arrival.recipient}")
+    "{delivery.destination} for {arrivals.join(", ")}"
+  })
+
+  failures = plan.failures.map(failure => {
+    problems =
+      failure.loops.map(found => "loop {found}") + failure.unknown.map(name => "unknown {name}")
+    "{if failure.is_partial { "partial" } else { "failed" }} {failure.recipient}: {problems.join(", ")}"
+  })
+
+  (deliveries + failures).map(line => line.replace("@example.com", ""))
+}
+
+test "no recipients give an empty plan" {
+  expect plan_message(office(), []) == Plan { deliveries: [], failures: [] }
+}
+
+test "a message reaches each destination once, for every recipient that leads there" {
+  var rules = office()
+  alias(edit rules, "team", "bob ann")
+  expect planned(rules, "cy team ann")
+    == ["mailbox cy for cy", "mailbox bob for team", "mailbox ann for team, ann"]
+}
+
+test "recipients that are the same address count as the first" {
+  expect planned(
+    office(),
+    "Ann Ghost bob ann@EXAMPLE.com ghost JOSE\u{301}@far.example josé@far.example",
+  )
+    == [
+      "mailbox ann for Ann",
+      "mailbox bob for bob",
+      "remote JOSE\u{301}@far.example for JOSE\u{301}@far.example",
+      "failed Ghost: unknown ghost",
+    ]
+}
+
+test "a remote address keeps the spelling that's listed first" {
+  var rules = office()
+  alias(edit rules, "team", "Dee@far.example")
+  expect planned(rules, "team DEE@far.example")
+    == ["remote Dee@far.example for team, DEE@far.example"]
+  expect planned(rules, "DEE@far.example team")
+    == ["remote DEE@far.example for DEE@far.example, team"]
+}
+
+test "each recipient that fails has all of its own problems, and stops nobody else" {
+  var rules = office()
+  alias(edit rules, "echo", "echo")
+  alias(edit rules, "team", "ghost echo ann")
+  expect planned(rules, "echo team ghost bob") == [
+    "mailbox ann for team",
+    "mailbox bob for bob",
+    "failed echo: loop alias echo -> alias echo",
+    "partial team: loop alias echo -> alias echo, unknown ghost",
+    "failed ghost: unknown ghost",
+  ]
+}
