@@ -1,7 +1,7 @@
-// expand-recipients RULES ADDRESS...
+// expand-recipients [--message] RULES ADDRESS...
 import cli
 import io
-import recipients { Address, Expansion, Rules }
+import recipients { Address, Expansion, Loop, Name, Plan, Rules }
 import system
 import recipients/rules_file
 
@@ -9,6 +9,7 @@ import recipients/rules_file
 data Options {
   rules: cli.File,       // the rules file
   addresses: Arguments,  // the addresses to expand
+  message: Bool,         // plan one message to all of the addresses, with each destination once
 }
 
 type Arguments = List<Text> where it.size > 0
@@ -30,8 +31,28 @@ fn parse_address(text: Str) -> Address {
 fn describe(address: Address, expansion: Expansion) -> Text {
   var text = "{address}\n"
   for destination in expansion.destinations { text.add("  {destination}\n") }
-  for found in expansion.loops { text.add("  loop {found}\n") }
-  for name in expansion.unknown { text.add("  unknown {name}\n") }
+  text + describe_problems(expansion.loops, expansion.unknown)
+}
+
+fn describe_problems(loops: [Loop], unknown: [Name]) -> Text {
+  var text = ""
+  for found in loops { text.add("  loop {found}\n") }
+  for name in unknown { text.add("  unknown {name}\n") }
+  text
+}
+
+fn describe_plan(plan: Plan) -> Text {
+  var text = ""
+  for delivery in plan.deliveries {
+    text.add("{delivery.destination}\n")
+    for arrival in delivery.arrivals { text.add("  for {arrival.recipient}\n") }
+  }
+
+  for failure in plan.failures {
+    outcome = if failure.is_partial { "partial" } else { "failed" }
+    text.add("{outcome} {failure.recipient}\n{describe_problems(failure.loops, failure.unknown)}")
+  }
+
   text
 }
 
@@ -43,6 +64,16 @@ fn print(text: Str) {
 fn run(options: Options) -> Bool {
   addresses = options.addresses.map(text => parse_address(text))
   rules = load_rules(options.rules)
+  if options.message { print_plan(rules, addresses) } else { print_expansions(rules, addresses) }
+}
+
+fn print_plan(rules: Rules, addresses: [Address]) -> Bool {
+  plan = recipients.plan_message(rules, addresses)
+  print(describe_plan(plan))
+  plan.failures.is_empty()
+}
+
+fn print_expansions(rules: Rules, addresses: [Address]) -> Bool {
   var is_complete = true
   for address in addresses {
     expansion = recipients.expand_partial(rules, address)

@@ -53,18 +53,53 @@ test "a loop or an unknown name exits with 1, after all the addresses" with scen
   })
 }
 
+test "a message's destinations are listed once, each with its recipients" with scenarios {
+  with_tool(() => {
+    plan = """
+      remote ann@FAR.test
+        for ann@FAR.test
+        for Ann@x.test
+      mailbox ann@x.test
+        for Ann@x.test
+      """
+    expect run_command("--message rules ann@FAR.test Ann@x.test ann@x.test")
+      == CommandResult { stdout: "{plan}\n" }
+  })
+}
+
+test "a message's failures follow its deliveries, and exit with 1" with scenarios {
+  with_tool(() => {
+    plan = """
+      mailbox ann@x.test
+        for b@x.test
+      remote Ann@far.test
+        for b@x.test
+      failed Ghost@x.test
+        unknown ghost@x.test
+      partial b@x.test
+        loop alias b@x.test -> alias a@x.test -> alias b@x.test
+        unknown ghost@x.test
+      """
+    expect run_command("--message rules Ghost@x.test b@x.test")
+      == CommandResult { exit_code: 1, stdout: "{plan}\n" }
+    expect run_command("--message rules b@x.test").exit_code == 1
+  })
+}
+
 test "bad input exits with 2, and nothing is expanded" with scenarios {
   with_tool(() => {
-    expect run_command("rules ann@x.test ann") == refusal("'ann' isn't an email address")
-    expect run_command("none ann@x.test") == refusal("\"none\": no such file or folder")
-    expect run_command("bad ann@x.test") == refusal("line 2: 'ann\\x1b[2J' isn't an email address")
-    expect run_command("rules").exit_code == 2
+    option = each("", "--message ")
+    expect run_command("{option}rules ann@x.test ann") == refusal("'ann' isn't an email address")
+    expect run_command("{option}none ann@x.test") == refusal("\"none\": no such file or folder")
+    expect run_command("{option}bad ann@x.test")
+      == refusal("line 2: 'ann\\x1b[2J' isn't an email address")
+    expect run_command("{option}rules").exit_code == 2
   })
 }
 
 test "output that's lost exits with 3" with scenarios {
   with_tool(() => {
-    process = start_command("rules ann@x.test")
+    process = start_command("{each("", "--message ")}rules ann@x.test")
     process.close_output()
     expect process.wait_for_exit(1m) == 3
   })
@@ -74,7 +109,8 @@ test "help is printed, and exits with 3 if it's lost" with scenarios {
   with_tool(() => {
     help = run_command("--help")
     expect help.exit_code == 0 and help.stderr.is_empty()
-    expect help.stdout.starts_with("usage: expand-recipients RULES ADDRESS...\n")
+    expect help.stdout.starts_with("usage: expand-recipients [options] RULES ADDRESS...\n")
+    expect help.stdout.contains("\n  --message  ")
     expect help.stdout.ends_with("  -h, --help\n")
 
     process = start_command("--help")
