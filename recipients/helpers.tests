@@ -13,3 +13,7 @@ pub fn addresses_of(text: Str) -> List<Address> { text.words().map(word => addre
 pub fn name_of(text: Str) -> Name { address_of(text).name }
 
 pub fn domain_of(text: Str) -> Domain { Domain.parse(text) else panic("a test's domain is valid") }
+
+pub fn describe_arrival(recipient: Address, tag: Str?) -> Text {
+  if tag is some(text) { "{recipient} tag {text}" } else { "{recipient}" }
+}

@@ -7,7 +7,9 @@ pub data Plan { deliveries: List<Delivery>, failures: List<Failure> }
 // One copy of the message, with each recipient that leads to it, in the order given.
 pub data Delivery { destination: Destination, arrivals: List<Arrival> }
 
-pub data Arrival { recipient: Address }
+// `tag` is the one that this recipient's mail brings to a mailbox, in lower case and never empty.
+// A stranger may have chosen it, and it can have `/` and `..` in it. A remote destination has none.
+pub data Arrival { recipient: Address, tag: Text? }
 
 // A recipient that meets a loop or an unknown name. It's partial if it still reaches a destination.
 pub data Failure { recipient: Address, is_partial: Bool, loops: List<Loop>, unknown: List<Name> }
@@ -17,15 +19,26 @@ pub data Failure { recipient: Address, is_partial: Bool, loops: List<Loop>, unkn
 pub fn plan_message(rules: Rules, recipients: [Address]) -> Plan {
   var deliveries = Map<Name, Delivery>(), failures = List<Failure>()
   for recipient in without_repeats(recipients) {
-    expansion = expand_partial(rules, recipient)
+    steps = reached_steps(rules, recipient)
+    expansion = expansion_of(rules, steps)
     for destination in expansion.destinations {
-      add_arrival(edit deliveries, destination, Arrival { recipient })
+      add_arrival(edit deliveries, destination, Arrival {
+        recipient,
+        tag: tag_at(steps, destination),
+      })
     }
 
     if not expansion.is_complete() { failures.push(failure_of(recipient, expansion)) }
   }
 
   Plan { deliveries: deliveries.values(), failures }
+}
+
+fn tag_at(steps: Reached, destination: Destination) -> Text? {
+  match destination {
+    :mailbox(name) => try steps.get(:mailbox(name))
+    :remote(_) => none
+  }
 }
 
 fn without_repeats(recipients: [Address]) -> List<Address> {

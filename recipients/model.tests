@@ -1,7 +1,7 @@
 // Compares the library, from the text of the rules on, with a slow model of the README's words.
 // The model works on plain strings, and calls nothing of the library's.
 import random
-import ./helpers { address_of }
+import ./helpers { address_of, describe_arrival }
 import ./recipients { Address, expand_partial, plan_message }
 import ./rules_file
 
@@ -10,6 +10,7 @@ const names: List<Text> = ["a@x.test", "b@x.test", "c@x.test", "a+t@x.test", "a@
 
 const addresses: List<Text> = names
   + ["A@X.test", "a+t+u@x.test", "b+t@x.test", "ab@x.test", "B@y.test", "a@sub.x.test"]
+  + ["b+@x.test", "b+V@x.test", "c+w@x.test", "c+x+y@x.test", "a+z@y.test"]
   + ["a@far.test", "A@far.test", "a@FAR.test", "a+T@far.test", "A+t@far.test"]
 
 // A rule's head is the first two words of its line, such as "alias a@x.test".
@@ -161,6 +162,28 @@ fn Model.destinations(self, recipient: Str) -> List<Text> {
   @ends_in_order(@first_step(recipient)).filter(end => not end.starts_with("unknown"))
 }
 
+// What follows the known name and its plus sign, or "" if the address has no tag.
+fn Model.own_tag(self, address: Str) -> Text {
+  (kind, some(name)) = @first_step(address).cut(' ') else panic("every step has a kind and a name")
+  if kind is "remote" | "catchall" | "unknown" { return "" }
+  known_pieces = name.split('+').count()
+  address.lower_ascii().cut('@').0.split('+').list()[known_pieces..].join("+")
+}
+
+// Follows the best of all the routes to a destination, and keeps the last tag on the way.
+fn Model.arrival(self, recipient: Str, destination: Str) -> Text {
+  if destination.starts_with("remote") { return "for {recipient}" }
+  routes = @ends(@first_step(recipient), [], []).filter(((_, end)) => end == destination)
+  (best, _) = routes.min_by(((route, _)) => (route.size, route)) else panic("it leads there")
+  var address = "{recipient}", tag = @own_tag(recipient)
+  for choice in best {
+    address = @lines[@first_step(address)][choice]
+    if @own_tag(address) != "" { tag = @own_tag(address) }
+  }
+
+  if tag == "" { "for {recipient}" } else { "for {recipient} tag {tag}" }
+}
+
 // Each of a message's destinations, followed by the recipients that lead to it.
 fn Model.deliveries(self, given: [Text]) -> List<Text> {
   var lines = List<Text>()
@@ -168,7 +191,7 @@ fn Model.deliveries(self, given: [Text]) -> List<Text> {
     lines.push(destination)
     for recipient in first_spellings(given) {
       if @destinations(recipient).any(end => end.equals_no_case_ascii(destination)) {
-        lines.push("for {recipient}")
+        lines.push(@arrival(recipient, destination))
       }
     }
   }
@@ -184,7 +207,8 @@ fn check_message(seed: u64) {
   plan = plan_message(rules, given.map(text => address_of(text)))
 
   expect model.deliveries(given) == plan.deliveries.flat_map(delivery => {
-    ["{delivery.destination}"] + delivery.arrivals.map(arrival => "for {arrival.recipient}")
+    ["{delivery.destination}"]
+      + delivery.arrivals.map(arrival => "for {describe_arrival(arrival.recipient, arrival.tag)}")
   })
 
   // A recipient's problems are those that it has alone, which `check` compares with the model.

@@ -61,6 +61,10 @@ pub Incomplete is Shown {
   }
 }
 
+// The steps that mail for one address reaches, nearest first, each with the tag that it arrives
+// with.
+type Reached = Map<Step, Str?>
+
 // Returns where mail for an address goes, nearest first. It fails if any route ends in a loop or
 // at an unknown name.
 pub fn expand(rules: Rules, address: Address) -> List<Destination> fails Incomplete {
@@ -103,7 +107,11 @@ pub fn expand_partial(rules: Rules, address: Address) -> Expansion {
   claim never panics
   claim terminates
 
-  steps = reached_steps(rules, address)
+  expansion_of(rules, reached_steps(rules, address))
+}
+
+fn expansion_of(rules: Rules, steps: Reached) -> Expansion {
+  spec reached = steps.keys()
   destinations = destinations_among(steps.keys())
   prove every step in reached {
     if step is :mailbox(name) { destinations.has(:mailbox(name)) }
@@ -121,11 +129,13 @@ pub fn expand_partial(rules: Rules, address: Address) -> Expansion {
 }
 
 // Visits each step once, so that neither a loop nor many routes to one step can multiply the work.
-fn reached_steps(rules: Rules, address: Address) -> Set<Step> {
+// It goes breadth first and takes targets in order, so the first route to a step is the one that
+// decides its tag: the shortest, and of those the one with the earlier target where they part.
+fn reached_steps(rules: Rules, address: Address) -> Reached {
   // It has the first step and all that follows from it, and each other step follows an earlier one.
   claim result.has(rules.lookup(address))
-  claim every step in result { rules.can_occur(step) }
-  claim every step in result {
+  claim every step, _ in result { rules.can_occur(step) }
+  claim every step, _ in result {
     every next in rules.next_steps(step) { result.has(next) }
   }
 
@@ -138,12 +148,13 @@ fn reached_steps(rules: Rules, address: Address) -> Set<Step> {
   claim never panics
   claim terminates
 
-  spec first = rules.lookup(address)
-  var steps = Set.of([rules.lookup(address)]), done = 0
+  first = rules.lookup(address)
+  var steps = Reached(), done = 0
+  steps[first] = rule_set.own_tag(address, first)
   spec var rules_left = rules.rule_steps()
   while done < steps.size {
     invariant 0 <= done <= steps.size and steps.has(first)
-    invariant every step in steps { rules.can_occur(step) }
+    invariant every step, _ in steps { rules.can_occur(step) }
     invariant every at in 0..done {
       every next in rules.next_steps(steps.keys()[at]) { steps.has(next) }
     }
@@ -167,13 +178,26 @@ fn reached_steps(rules: Rules, address: Address) -> Set<Step> {
     spec rules_left = rules_left.filter(step => step != current)
     prove rules_left.size <= were_left.size
     prove if were_left.has(current) { rules_left.size < were_left.size }
-    steps.extend(rules.next_steps(steps.key_at(done)))
+    add_next_steps(rules, edit steps, done)
     prove every at in 0..=done { steps.keys()[at] == before[at] }
     prove if rules.next_steps(current).is_empty() { steps.size == before.size }
     done += 1
   }
 
   steps
+}
+
+// Adds the new steps that the one at `at` sends mail to. A target's own tag replaces the one
+// carried.
+fn add_next_steps(rules: Rules, edit steps: Reached, at: Size) {
+  from rules
+  require at < steps.size
+
+  carried: Str? = steps.value_at(at)
+  targets = rules.targets_of(steps.key_at(at))
+  for i, next in rules.next_steps(steps.key_at(at)) {
+    _ = steps.get_or_insert(next, rule_set.own_tag(targets[i], next) else carried)
+  }
 }
 
 // A remote address that's reached under several spellings keeps the first.
@@ -208,8 +232,8 @@ fn unknown_among(steps: [Step]) -> List<Name> {
   steps.filter_map(step => if step is :unknown(name) { name } else { none })
 }
 
-fn loops_among(rules: Rules, steps: Set<Step>) -> List<Loop> {
-  spec has_every_next = every step in steps {
+fn loops_among(rules: Rules, steps: Reached) -> List<Loop> {
+  spec has_every_next = every step, _ in steps {
     every next in rules.next_steps(step) { steps.has(next) }
   }
 
@@ -217,7 +241,7 @@ fn loops_among(rules: Rules, steps: Set<Step>) -> List<Loop> {
   claim are_loops_of(rules, steps.keys(), result)
   claim are_loops_apart(result)
   claim if has_every_next and result.is_empty() and steps.size > 0 {
-    any step in steps { rules.keeps_copy(step) or rules.next_steps(step).is_empty() }
+    any step, _ in steps { rules.keeps_copy(step) or rules.next_steps(step).is_empty() }
   }
 
   nodes = steps.keys()
@@ -243,7 +267,7 @@ fn loops_among(rules: Rules, steps: Set<Step>) -> List<Loop> {
 
 // Returns the positions in `steps` that a step just passes mail to. A mailbox that keeps a copy has
 // none, so no circle through it counts as a loop.
-fn passing_edges(rules: Rules, steps: Set<Step>, step: Step) -> List<Int> {
+fn passing_edges(rules: Rules, steps: Reached, step: Step) -> List<Int> {
   claim every node in result { 0 <= node < steps.size }
   claim every node, next in steps.keys() { result.has(node) == just_passes(rules, step, next) }
   claim if every next in rules.next_steps(step) { steps.has(next) } {

@@ -224,6 +224,17 @@ internal fn Rules.next_steps(self, step: Step) -> List<Step> {
   })
 }
 
+// Returns an address's own tag, given the step that it leads to. It only has one if that step is
+// for a known name, which the address follows with a plus sign and something more.
+internal fn own_tag(address: Address, step: Step) -> Str? {
+  from address
+
+  :alias(known) | :forward(known) | :mailbox(known) = step else return none
+  rest = try address.name.local.strip_prefix(known.local)
+  tag = try rest.strip_prefix("+")
+  if tag.is_empty() { none } else { tag }
+}
+
 // Whether a step is the forward of a mailbox that sends to itself.
 internal fn Rules.keeps_copy(self, step: Step) -> Bool {
   claim result
@@ -233,7 +244,9 @@ internal fn Rules.keeps_copy(self, step: Step) -> Bool {
   step is :forward(name) and @next_steps(step).has(:mailbox(name))
 }
 
-fn Rules.targets_of(self, step: Step) -> [Address] {
+internal fn Rules.targets_of(self, step: Step) -> [Address] {
+  from self
+
   // The claims about expansion call this too, so it's tied to the rules that were accepted.
   claim every targets: List<Address> {
     (targets.size > 0 and result == targets) == match step {

@@ -45,7 +45,11 @@ fn describe_plan(plan: Plan) -> Text {
   var text = ""
   for delivery in plan.deliveries {
     text.add("{delivery.destination}\n")
-    for arrival in delivery.arrivals { text.add("  for {arrival.recipient}\n") }
+    for arrival in delivery.arrivals {
+      text.add("  for {arrival.recipient}")
+      if arrival.tag is some(tag) { text.add(" tag {tag}") }
+      text.add("\n")
+    }
   }
 
   for failure in plan.failures {

@@ -90,6 +90,8 @@ test "bad input exits with 2, and nothing is expanded" with scenarios {
   with_tool(() => {
     option = each("", "--message ")
     expect run_command("{option}rules ann@x.test ann") == refusal("'ann' isn't an email address")
+    expect run_command("{option}rules ann@x.test nobody")
+      == refusal("'nobody' isn't an email address")
     expect run_command("{option}none ann@x.test") == refusal("\"none\": no such file or folder")
     expect run_command("{option}bad ann@x.test")
       == refusal("line 2: 'ann\\x1b[2J' isn't an email address")
@@ -117,4 +119,195 @@ test "help is printed, and exits with 3 if it's lost" with scenarios {
     process.close_output()
     expect process.wait_for_exit(1m) == 3
   })
+}
+
+// Runs --message, and expects exactly this plan and exit code.
+fn expect_plan(rules_text: Str, addresses: [Str], exit_code: u8, plan: Str) {
+  scenarios.run(main, autostart: false, files: [("rules", rules_text)], () => {
+    expect run_command("--message rules {addresses.join(" ")}")
+      == CommandResult { exit_code, stdout: "{plan}\n" }
+  })
+}
+
+test "a message to a list with copies to its members reaches each once" with scenarios {
+  file = """
+    domain x.test
+    mailbox ann@x.test
+    mailbox bob@x.test
+    mailbox cy@x.test
+    forward ann@x.test -> ann@x.test, Ann@home.test
+    alias team@x.test -> ann@x.test, bob@x.test
+    """
+  plan = """
+    mailbox bob@x.test
+      for team+News@x.test tag news
+    mailbox ann@x.test
+      for team+News@x.test tag news
+      for ann+receipts@x.test tag receipts
+    remote Ann@home.test
+      for team+News@x.test
+      for ann+receipts@x.test
+      for ann@HOME.test
+    mailbox cy@x.test
+      for cy@x.test
+    """
+  expect_plan(
+    file,
+    ["team+News@x.test", "cy@x.test", "ann+receipts@x.test", "ann@HOME.test"],
+    0,
+    plan,
+  )
+}
+
+test "a tag follows the longest known name, and an empty one is none" with scenarios {
+  file = """
+    domain x.test
+    mailbox ann@x.test
+    mailbox bob@x.test
+    mailbox bob+work@x.test
+    """
+  plan = """
+    mailbox ann@x.test
+      for Ann+A@x.test tag a
+      for ann+b@x.test tag b
+      for ann+@x.test
+      for ann+work+urgent@x.test tag work+urgent
+    mailbox bob+work@x.test
+      for bob+work@x.test
+      for bob+work+urgent@x.test tag urgent
+    remote dee+a@far.test
+      for dee+a@far.test
+    remote dee+b@far.test
+      for dee+b@far.test
+    """
+  expect_plan(
+    file,
+    [
+      "Ann+A@x.test", "ann+b@x.test", "ann+a@X.TEST", "ann+@x.test", "ann+work+urgent@x.test",
+      "bob+work@x.test", "bob+work+urgent@x.test", "dee+a@far.test", "dee+b@far.test",
+    ],
+    0,
+    plan,
+  )
+}
+
+test "a tag is carried on until a target's own replaces it" with scenarios {
+  file = """
+    domain x.test
+    mailbox ann@x.test
+    mailbox ann+news@x.test
+    mailbox bob@x.test
+    mailbox cy@x.test
+    mailbox dee@x.test
+    forward cy@x.test -> cy+Kept@x.test, dee@x.test, cy+in@far.test
+    alias team@x.test -> ann@x.test, bob+@x.test, cy+team@x.test
+    """
+  plan = """
+    mailbox ann@x.test
+      for team+news@x.test tag news
+      for team@x.test
+    mailbox bob@x.test
+      for team+news@x.test tag news
+      for team@x.test
+    mailbox cy@x.test
+      for team+news@x.test tag kept
+      for team@x.test tag kept
+    mailbox dee@x.test
+      for team+news@x.test tag team
+      for team@x.test tag team
+    remote cy+in@far.test
+      for team+news@x.test
+      for team@x.test
+    """
+  expect_plan(file, ["team+news@x.test", "team@x.test"], 0, plan)
+}
+
+test "the shortest route decides the tag, and then the earlier target" with scenarios {
+  file = """
+    domain x.test
+    mailbox ann@x.test
+    mailbox bob@x.test
+    mailbox cy@x.test
+    alias dev@x.test -> ann+dev@x.test, bob+dev@x.test
+    alias ops@x.test -> cy@x.test, bob+ops@x.test
+    alias all@x.test -> ops+first@x.test, dev@x.test, ops+second@x.test, ann@x.test
+    """
+  plan = """
+    mailbox ann@x.test
+      for all@x.test
+      for dev@x.test tag dev
+    mailbox cy@x.test
+      for all@x.test tag first
+    mailbox bob@x.test
+      for all@x.test tag ops
+      for dev@x.test tag dev
+    """
+  expect_plan(file, ["all@x.test", "dev@x.test"], 0, plan)
+}
+
+test "a catchall finds no tag in a name, but carries one on" with scenarios {
+  file = """
+    domain x.test
+    mailbox ann@x.test
+    mailbox bob@x.test
+    alias team@x.test -> gone+old@x.test
+    catchall x.test -> ann@x.test, bob+stray@x.test
+    """
+  plan = """
+    mailbox ann@x.test
+      for nobody+shop@x.test
+      for team+news@x.test tag news
+    mailbox bob@x.test
+      for nobody+shop@x.test tag stray
+      for team+news@x.test tag stray
+      for bob+shop@x.test tag shop
+    """
+  expect_plan(file, ["nobody+shop@x.test", "team+news@x.test", "bob+shop@x.test"], 0, plan)
+}
+
+test "each recipient that fails is listed, even with another's problems" with scenarios {
+  file = """
+    domain x.test
+    mailbox ann@x.test
+    alias help@x.test -> support@x.test
+    alias support@x.test -> help@x.test
+    alias team@x.test -> gone@x.test, help@x.test, ann@x.test
+    """
+  plan = """
+    mailbox ann@x.test
+      for team+news@x.test tag news
+      for ann@x.test
+    failed Help@x.test
+      loop alias help@x.test -> alias support@x.test -> alias help@x.test
+    partial team+news@x.test
+      loop alias help@x.test -> alias support@x.test -> alias help@x.test
+      unknown gone@x.test
+    failed Gone@x.test
+      unknown gone@x.test
+    """
+  expect_plan(
+    file,
+    ["Help@x.test", "team+news@x.test", "ann@x.test", "Gone@x.test", "help@x.test"],
+    1,
+    plan,
+  )
+}
+
+test "two mailboxes that forward to each other keep their copies' tags" with scenarios {
+  file = """
+    domain x.test
+    mailbox ann@x.test
+    mailbox bob@x.test
+    forward ann@x.test -> ann@x.test, bob+ann@x.test
+    forward bob@x.test -> ann+bob@x.test, bob@x.test
+    """
+  plan = """
+    mailbox ann@x.test
+      for ann@x.test
+      for bob+bills@x.test tag bob
+    mailbox bob@x.test
+      for ann@x.test tag ann
+      for bob+bills@x.test tag bills
+    """
+  expect_plan(file, ["ann@x.test", "bob+bills@x.test"], 0, plan)
 }
