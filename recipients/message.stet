@@ -7,9 +7,10 @@ pub data Plan { deliveries: List<Delivery>, failures: List<Failure> }
 // One copy of the message, with each recipient that leads to it, in the order given.
 pub data Delivery { destination: Destination, arrivals: List<Arrival> }
 
+// A recipient's arrivals share its address, since it can have very many.
 // `tag` is the one that this recipient's mail brings to a mailbox, in lower case and never empty.
 // A stranger may have chosen it, and it can have `/` and `..` in it. A remote destination has none.
-pub data Arrival { recipient: Address, tag: Text? }
+pub data Arrival { recipient: Frozen<Address>, tag: Text? }
 
 // A recipient that meets a loop or an unknown name. It's partial if it still reaches a destination.
 pub data Failure { recipient: Address, is_partial: Bool, loops: List<Loop>, unknown: List<Name> }
@@ -19,11 +20,12 @@ pub data Failure { recipient: Address, is_partial: Bool, loops: List<Loop>, unkn
 pub fn plan_message(rules: Rules, recipients: [Address]) -> Plan {
   var deliveries = Map<Name, Delivery>(), failures = List<Failure>()
   for recipient in without_repeats(recipients) {
+    shared_recipient = Frozen.of(recipient)
     steps = reached_steps(rules, recipient)
     expansion = expansion_of(rules, steps)
     for destination in expansion.destinations {
       add_arrival(edit deliveries, destination, Arrival {
-        recipient,
+        recipient: shared_recipient,
         tag: tag_at(steps, destination),
       })
     }
@@ -31,7 +33,7 @@ pub fn plan_message(rules: Rules, recipients: [Address]) -> Plan {
     if not expansion.is_complete() { failures.push(failure_of(recipient, expansion)) }
   }
 
-  Plan { deliveries: deliveries.values(), failures }
+  Plan { deliveries: into_values(deliveries), failures }
 }
 
 fn tag_at(steps: Reached, destination: Destination) -> Text? {
@@ -64,4 +66,11 @@ fn add_arrival(
 fn failure_of(recipient: Address, take expansion: Expansion) -> Failure {
   Expansion { destinations, loops, unknown } = take expansion
   Failure { recipient, is_partial: not destinations.is_empty(), loops, unknown }
+}
+
+// `values` would copy every arrival, and a plan can have millions.
+fn into_values(take deliveries: Map<Name, Delivery>) -> List<Delivery> {
+  var values = List<Delivery>()
+  for (_, delivery) in take deliveries.into_list() { values.push(delivery) }
+  values
 }
