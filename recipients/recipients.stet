@@ -107,14 +107,9 @@ pub fn expand_partial(rules: Rules, address: Address) -> Expansion {
   claim never panics
   claim terminates
 
-  expansion_of(rules, reached_steps(rules, address))
-}
-
-fn expansion_of(rules: Rules, steps: Reached) -> Expansion {
-  spec reached = steps.keys()
-  destinations = destinations_among(steps.keys())
+  expansion = expansion_of(rules, reached_steps(rules, address))
   prove every step in reached {
-    if step is :mailbox(name) { destinations.has(:mailbox(name)) }
+    if step is :mailbox(name) { expansion.destinations.has(:mailbox(name)) }
   }
 
   prove every step in reached {
@@ -125,7 +120,15 @@ fn expansion_of(rules: Rules, steps: Reached) -> Expansion {
     }
   }
 
-  Expansion { destinations, loops: loops_among(rules, steps), unknown: unknown_among(steps.keys()) }
+  expansion
+}
+
+fn expansion_of(rules: Rules, steps: Reached) -> Expansion {
+  Expansion {
+    destinations: destinations_among(steps.keys()),
+    loops: loops_among(rules, steps),
+    unknown: unknown_among(steps.keys()),
+  }
 }
 
 // Visits each step once, so that neither a loop nor many routes to one step can multiply the work.
@@ -179,7 +182,11 @@ fn reached_steps(rules: Rules, address: Address) -> Reached {
     prove rules_left.size <= were_left.size
     prove if were_left.has(current) { rules_left.size < were_left.size }
     add_next_steps(rules, edit steps, done)
-    prove every at in 0..=done { steps.keys()[at] == before[at] }
+    prove every at in 0..before.size { steps.keys()[at] == before[at] }
+    prove every at in before.size..steps.size {
+      rules.next_steps(steps.keys()[done]).has(steps.keys()[at])
+    }
+
     prove if rules.next_steps(current).is_empty() { steps.size == before.size }
     done += 1
   }
@@ -192,6 +199,16 @@ fn reached_steps(rules: Rules, address: Address) -> Reached {
 fn add_next_steps(rules: Rules, edit steps: Reached, at: Size) {
   from rules
   require at < steps.size
+
+  spec before = (old steps).keys()
+  spec nexts = rules.next_steps(before[at])
+
+  claim before.size <= steps.size <= before.size + nexts.size
+  claim every i, step in before { steps.keys()[i] == step }
+  claim every i in before.size..steps.size { nexts.has(steps.keys()[i]) }
+  claim every step: Step {
+    steps.has(step) == ((old steps).has(step) or nexts.has(step))
+  }
 
   carried: Str? = steps.value_at(at)
   targets = rules.targets_of(steps.key_at(at))
