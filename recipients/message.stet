@@ -18,22 +18,124 @@ pub data Failure { recipient: Address, is_partial: Bool, loops: List<Loop>, unkn
 // Returns where a message goes, with each destination once, and which of its recipients fail.
 // Recipients that are the same address count as one, with the first one's spelling and place.
 pub fn plan_message(rules: Rules, recipients: [Address]) -> Plan {
+  spec counted = without_repeats(recipients)
+
+  // Each destination that a recipient would reach alone is listed once, and there's no other.
+  claim result.deliveries.all_distinct(delivery => delivery.destination.name())
+  claim every recipient in counted {
+    every found in expand_partial(rules, recipient).destinations {
+      any delivery in result.deliveries { delivery.destination.name() == found.name() }
+    }
+  }
+
+  claim every delivery in result.deliveries { is_spelled_by_first(rules, delivery) }
+
+  // Under it are just the recipients that lead there, in the order given.
+  claim every delivery in result.deliveries {
+    recipients_of(delivery)
+      == counted.filter(recipient => leads_to(rules, recipient, delivery.destination.name()))
+  }
+
+  // The failures are those of just the recipients that have one, in the order given.
+  claim result.failures.map(failure => failure.recipient)
+    == counted.filter(recipient => has_problem(rules, recipient))
+  claim every failure in result.failures { is_as_alone(rules, failure) }
+
+  claim never panics
+  claim terminates
+
   var deliveries = Map<Name, Delivery>(), failures = List<Failure>()
-  for recipient in without_repeats(recipients) {
-    shared_recipient = Frozen.of(recipient)
+  for at, recipient in without_repeats(recipients) {
+    invariant are_deliveries_of(rules, counted[..at], deliveries)
+    invariant failures.map(failure => failure.recipient)
+      == counted[..at].filter(done => has_problem(rules, done))
+    invariant every failure in failures { is_as_alone(rules, failure) }
+
     steps = reached_steps(rules, recipient)
     expansion = expansion_of(rules, steps)
-    for destination in expansion.destinations {
-      add_arrival(edit deliveries, destination, Arrival {
-        recipient: shared_recipient,
-        tag: tag_at(steps, destination),
-      })
-    }
-
+    prove expansion == expand_partial(rules, recipient)
+    spec before = deliveries
+    add_arrivals(edit deliveries, recipient, expansion.destinations, steps)
+    proof one_more_recipient(rules, counted, at, before, deliveries)
     if not expansion.is_complete() { failures.push(failure_of(recipient, expansion)) }
   }
 
+  proof no_destination_is_missed(rules, counted, deliveries)
   Plan { deliveries: into_values(deliveries), failures }
+}
+
+fn without_repeats(recipients: [Address]) -> List<Address> {
+  claim result.all_distinct(kept => kept.name)
+  claim every kept in result {
+    recipients.first_where(given => given.name == kept.name) == kept
+  }
+
+  claim every recipient in recipients {
+    any kept in result { kept.name == recipient.name }
+  }
+
+  var kept = List<Address>(), names = Set<Name>()
+  for at, recipient in recipients {
+    invariant kept.all_distinct(first => first.name)
+    invariant every first in kept {
+      recipients.first_where(given => given.name == first.name) == first
+    }
+
+    invariant every name: Name {
+      names.has(name) == any first in kept { first.name == name }
+    }
+
+    invariant every done in recipients[..at] { names.has(done.name) }
+
+    if names.add(recipient.name) { kept.push(recipient) }
+  }
+
+  kept
+}
+
+// Lists a recipient under each of its destinations. One that's already there keeps its spelling.
+fn add_arrivals(
+  edit deliveries: Map<Name, Delivery>,
+  recipient: Address,
+  destinations: [Destination],
+  steps: Reached,
+) {
+  claim if destinations.all_distinct(found => found.name()) {
+    adds_recipient(old deliveries, deliveries, recipient, destinations)
+  }
+
+  shared_recipient = Frozen.of(recipient)
+  for at, destination in destinations {
+    invariant if destinations.all_distinct(found => found.name()) {
+      adds_recipient(old deliveries, deliveries, recipient, destinations[..at])
+    }
+
+    arrival = Arrival { recipient: shared_recipient, tag: tag_at(steps, destination) }
+    add_arrival(edit deliveries, destination, arrival)
+  }
+}
+
+fn add_arrival(
+  edit deliveries: Map<Name, Delivery>,
+  destination: Destination,
+  take arrival: Arrival,
+) {
+  spec name = destination.name()
+
+  claim deliveries.has(name)
+  claim recipients_under(deliveries, name)
+    == recipients_under(old deliveries, name) + [(old arrival).recipient.value]
+  claim deliveries[name].destination
+    == if (old deliveries).get(name) is some(before) { before.destination } else { destination }
+  claim every other: Name {
+    other == name or deliveries.get(other) == (old deliveries).get(other)
+  }
+
+  edit delivery = deliveries.get_or_insert_by(destination.name(), () => {
+    Delivery { destination, arrivals: [] }
+  })
+
+  delivery.arrivals.push(arrival)
 }
 
 fn tag_at(steps: Reached, destination: Destination) -> Text? {
@@ -43,26 +145,6 @@ fn tag_at(steps: Reached, destination: Destination) -> Text? {
   }
 }
 
-fn without_repeats(recipients: [Address]) -> List<Address> {
-  var kept = List<Address>(), names = Set<Name>()
-  for recipient in recipients {
-    if names.add(recipient.name) { kept.push(recipient) }
-  }
-
-  kept
-}
-
-// A remote address that's reached under several spellings keeps the first.
-fn add_arrival(
-  edit deliveries: Map<Name, Delivery>,
-  destination: Destination,
-  take arrival: Arrival,
-) {
-  edit delivery =
-    deliveries.get_or_insert_by(destination.name(), () => Delivery { destination, arrivals: [] })
-  delivery.arrivals.push(arrival)
-}
-
 fn failure_of(recipient: Address, take expansion: Expansion) -> Failure {
   Expansion { destinations, loops, unknown } = take expansion
   Failure { recipient, is_partial: not destinations.is_empty(), loops, unknown }
@@ -70,7 +152,37 @@ fn failure_of(recipient: Address, take expansion: Expansion) -> Failure {
 
 // `values` would copy every arrival, and a plan can have millions.
 fn into_values(take deliveries: Map<Name, Delivery>) -> List<Delivery> {
+  claim result == (old deliveries).values()
+
   var values = List<Delivery>()
   for (_, delivery) in take deliveries.into_list() { values.push(delivery) }
   values
+}
+
+// Whether mail for this recipient alone would reach the destination that has this name.
+spec fn leads_to(rules: Rules, recipient: Address, name: Name) -> Bool {
+  any found in expand_partial(rules, recipient).destinations { found.name() == name }
+}
+
+spec fn has_problem(rules: Rules, recipient: Address) -> Bool {
+  alone = expand_partial(rules, recipient)
+  alone.loops.size > 0 or alone.unknown.size > 0
+}
+
+spec fn recipients_of(delivery: Delivery) -> [Address] {
+  delivery.arrivals.map(arrival => arrival.recipient.value)
+}
+
+// Whether a delivery has a recipient, and its destination is as the first of those reaches it.
+spec fn is_spelled_by_first(rules: Rules, delivery: Delivery) -> Bool {
+  recipients_of(delivery).size > 0
+    and expand_partial(rules, recipients_of(delivery)[0]).destinations.has(delivery.destination)
+}
+
+// Whether a failure says what its recipient would meet alone.
+spec fn is_as_alone(rules: Rules, failure: Failure) -> Bool {
+  alone = expand_partial(rules, failure.recipient)
+  failure.loops == alone.loops
+    and failure.unknown == alone.unknown
+    and failure.is_partial == (alone.destinations.size > 0)
 }
