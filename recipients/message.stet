@@ -161,6 +161,7 @@ fn into_values(take deliveries: Map<Name, Delivery>) -> List<Delivery> {
 
 // Whether mail for this recipient alone would reach the destination that has this name.
 spec fn leads_to(rules: Rules, recipient: Address, name: Name) -> Bool {
+  opaque
   any found in expand_partial(rules, recipient).destinations { found.name() == name }
 }
 

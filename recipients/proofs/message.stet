@@ -1,5 +1,160 @@
-// What holds while a message's plan is made.
+// What a sender can count on for every recipient that's given, repeats too, and why.
 part of recipients
+
+// A message reaches exactly the destinations that its recipients would reach one by one, each once.
+pub proof fn a_message_goes_where_its_recipients_would(
+  rules: Rules,
+  recipients: [Address],
+  name: Name,
+) {
+  require fits_in_memory(rules, recipients)
+
+  spec deliveries = plan_message(rules, recipients).deliveries
+
+  claim (any delivery in deliveries { delivery.destination.name() == name })
+    == any recipient in recipients { leads_to(rules, recipient, name) }
+  claim every i, delivery in deliveries {
+    every j in 0..i {
+      deliveries[j].destination.name() != delivery.destination.name()
+    }
+  }
+
+  if recipients.first_where(given => leads_to(rules, given, name)) is some(recipient) {
+    has_a_delivery(rules, recipients, recipient, name)
+  }
+
+  if deliveries.first_where(found => found.destination.name() == name) is some(delivery) {
+    first = recipients_of(delivery)[0]
+    prove without_repeats(recipients).has(first) and leads_to(rules, first, name)
+    prove recipients.has(first)
+  }
+}
+
+// A recipient is listed under a destination exactly when it leads there.
+pub proof fn a_recipient_is_listed_where_it_leads(
+  rules: Rules,
+  recipients: [Address],
+  recipient: Address,
+  delivery: Delivery,
+) {
+  require fits_in_memory(rules, recipients)
+  require recipients.has(recipient), plan_message(rules, recipients).deliveries.has(delivery)
+
+  claim is_under(delivery, recipient) == leads_to(rules, recipient, delivery.destination.name())
+
+  if without_repeats(recipients).first_where(kept => kept.name == recipient.name) is some(first) {
+    spelling_is_ignored(rules, recipient, first, delivery.destination.name())
+    prove is_under(delivery, recipient) == recipients_of(delivery).has(first)
+  }
+}
+
+// Each recipient is under a destination or listed as failed, and never both.
+pub proof fn no_recipient_is_forgotten(rules: Rules, recipients: [Address], recipient: Address) {
+  require fits_in_memory(rules, recipients)
+  require recipients.has(recipient)
+
+  spec plan = plan_message(rules, recipients)
+  spec is_delivered = any delivery in plan.deliveries { is_under(delivery, recipient) }
+  spec has_failed = any failure in plan.failures {
+    failure.recipient.name == recipient.name and not failure.is_partial
+  }
+
+  claim is_delivered != has_failed
+
+  if without_repeats(recipients).first_where(kept => kept.name == recipient.name) is some(first) {
+    destinations = expand_partial(rules, first).destinations
+    prove every delivery in plan.deliveries {
+      is_under(delivery, recipient) == leads_to(rules, first, delivery.destination.name())
+    } by {
+      a_recipient_is_listed_where_it_leads(rules, recipients, first, delivery)
+    }
+
+    if destinations.size > 0 {
+      prove leads_to(rules, first, destinations[0].name())
+      has_a_delivery(rules, recipients, first, destinations[0].name())
+    }
+
+    prove is_delivered == (destinations.size > 0)
+    failing = plan.failures.map(failure => failure.recipient)
+    prove every failure in plan.failures { failing.has(failure.recipient) }
+    prove every failure in plan.failures {
+      if failure.recipient.name == recipient.name { failure.recipient == first }
+    }
+
+    prove if destinations.is_empty() { failing.has(first) }
+    prove has_failed == destinations.is_empty()
+  }
+}
+
+// Running out of memory is the only way for these calls not to return.
+spec fn fits_in_memory(rules: Rules, recipients: [Address]) -> Bool {
+  plan_message(rules, recipients) returns _
+    and without_repeats(recipients) returns _
+    and every recipient in recipients { expand_partial(rules, recipient) returns _ }
+}
+
+// Whether a delivery lists a recipient, in any spelling.
+spec fn is_under(delivery: Delivery, recipient: Address) -> Bool {
+  any listed in recipients_of(delivery) { listed.name == recipient.name }
+}
+
+proof fn has_a_delivery(rules: Rules, recipients: [Address], recipient: Address, name: Name) {
+  require fits_in_memory(rules, recipients)
+  require recipients.has(recipient), leads_to(rules, recipient, name)
+
+  claim any delivery in plan_message(rules, recipients).deliveries {
+    delivery.destination.name() == name
+  }
+
+  if without_repeats(recipients).first_where(kept => kept.name == recipient.name) is some(first) {
+    spelling_is_ignored(rules, recipient, first, name)
+    prove any found in expand_partial(rules, first).destinations { found.name() == name }
+  }
+}
+
+// Nothing is lost by leaving out a repeat, since two spellings of one address go to the same
+// places.
+proof fn spelling_is_ignored(rules: Rules, a: Address, b: Address, name: Name) {
+  require expand_partial(rules, a) returns _, expand_partial(rules, b) returns _
+  require a.name == b.name
+
+  claim leads_to(rules, a, name) == leads_to(rules, b, name)
+
+  if leads_to(rules, a, name) { another_spelling_leads_there(rules, a, b, name) }
+  if leads_to(rules, b, name) { another_spelling_leads_there(rules, b, a, name) }
+}
+
+proof fn another_spelling_leads_there(rules: Rules, a: Address, b: Address, name: Name) {
+  require expand_partial(rules, a) returns _, expand_partial(rules, b) returns _
+  require a.name == b.name, leads_to(rules, a, name)
+
+  claim leads_to(rules, b, name)
+
+  steps = reached_steps(rules, a).keys()
+  if steps.find_where(step => destination_at(step)?.name() == name) is some(at) {
+    another_spelling_takes_the_step(rules, a, b, at)
+  }
+}
+
+// Only a remote address's own step has its spelling in it.
+proof fn another_spelling_takes_the_step(rules: Rules, a: Address, b: Address, at: Int) {
+  require expand_partial(rules, a) returns _, expand_partial(rules, b) returns _
+  require a.name == b.name, 0 <= at < reached_steps(rules, a).size
+
+  spec steps = reached_steps(rules, a).keys()
+
+  claim reached_steps(rules, b).has(
+    if steps[at] == :remote(a) and rules.lookup(a) == :remote(a) { :remote(b) } else { steps[at] }
+  )
+
+  decreases at
+
+  prove rules.lookup(a) == rules.lookup(b)
+    or (rules.lookup(a) == :remote(a) and rules.lookup(b) == :remote(b))
+  if steps[..at].find_where(step => rules.next_steps(step).has(steps[at])) is some(earlier) {
+    another_spelling_takes_the_step(rules, a, b, earlier)
+  }
+}
 
 spec fn recipients_under(deliveries: Map<Name, Delivery>, name: Name) -> [Address] {
   if deliveries.get(name) is some(delivery) { recipients_of(delivery) } else { [] }
