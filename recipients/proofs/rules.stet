@@ -21,6 +21,24 @@ pub proof fn a_known_name_keeps_its_mail(
   claim rules.lookup(address) is :mailbox(_) | :forward(_) | :alias(_)
 }
 
+// An address's own tag is all that follows the longest known name and a plus sign. It has none if
+// that's empty, or if it's meant for no known name.
+pub proof fn a_tag_follows_the_known_name(rules: Rules, address: Address, known: Name) {
+  spec tag = own_tag(address, rules.lookup(address))
+
+  claim if rules.is_best_match(address.name, known) {
+    match tag {
+      some(text) =>
+        text.size > 0 and address.name.local.bytes == known.local.bytes + ['+'] + text.bytes
+      none => address.name.local.size <= known.local.size + 1
+    }
+  }
+
+  claim if tag is not none {
+    any name, _ in rules.names { is_meant_for(address.name, name) }
+  }
+}
+
 // Mail takes the same steps under the same rules, whatever order they were added in.
 pub proof fn the_order_of_rules_is_ignored(a: Rules, b: Rules, address: Address, step: Step) {
   require every rule: Rule { a.has(rule) == b.has(rule) }
