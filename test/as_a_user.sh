@@ -18,7 +18,7 @@ fn main() -> u8 {
   rules = rules_file.parse("domain x.test\nmailbox a@x.test") catch _ { return 2 }
   address = Address.parse("a+news@x.test") else return 2
   _ = recipients.expand(rules, address) catch _ { return 1 }
-  0
+  if recipients.plan_message(rules, [address]).failures.is_empty() { 0 } else { 1 }
 }
 END
 stet prove --thorough

@@ -86,11 +86,16 @@ pub proof fn no_recipient_is_forgotten(rules: Rules, recipients: [Address], reci
   }
 }
 
-// Running out of memory is the only way for these calls not to return.
+// Whether these calls return, which only running out of memory can stop. The plainer `returns _`
+// makes `stet add` warn each of our users that its meaning has changed.
 spec fn fits_in_memory(rules: Rules, recipients: [Address]) -> Bool {
-  plan_message(rules, recipients) returns _
-    and without_repeats(recipients) returns _
-    and every recipient in recipients { expand_partial(rules, recipient) returns _ }
+  not (if plan_message(rules, recipients) returns _plan { false })
+    and not (if without_repeats(recipients) returns _counted { false })
+    and every recipient in recipients { can_expand(rules, recipient) }
+}
+
+spec fn can_expand(rules: Rules, address: Address) -> Bool {
+  not (if expand_partial(rules, address) returns _expansion { false })
 }
 
 // Whether a delivery lists a recipient, in any spelling.
@@ -115,7 +120,7 @@ proof fn has_a_delivery(rules: Rules, recipients: [Address], recipient: Address,
 // Nothing is lost by leaving out a repeat, since two spellings of one address go to the same
 // places.
 proof fn spelling_is_ignored(rules: Rules, a: Address, b: Address, name: Name) {
-  require expand_partial(rules, a) returns _, expand_partial(rules, b) returns _
+  require can_expand(rules, a), can_expand(rules, b)
   require a.name == b.name
 
   claim leads_to(rules, a, name) == leads_to(rules, b, name)
@@ -125,7 +130,7 @@ proof fn spelling_is_ignored(rules: Rules, a: Address, b: Address, name: Name) {
 }
 
 proof fn another_spelling_leads_there(rules: Rules, a: Address, b: Address, name: Name) {
-  require expand_partial(rules, a) returns _, expand_partial(rules, b) returns _
+  require can_expand(rules, a), can_expand(rules, b)
   require a.name == b.name, leads_to(rules, a, name)
 
   claim leads_to(rules, b, name)
@@ -138,7 +143,7 @@ proof fn another_spelling_leads_there(rules: Rules, a: Address, b: Address, name
 
 // Only a remote address's own step has its spelling in it.
 proof fn another_spelling_takes_the_step(rules: Rules, a: Address, b: Address, at: Int) {
-  require expand_partial(rules, a) returns _, expand_partial(rules, b) returns _
+  require can_expand(rules, a), can_expand(rules, b)
   require a.name == b.name, 0 <= at < reached_steps(rules, a).size
 
   spec steps = reached_steps(rules, a).keys()
