@@ -60,16 +60,4 @@ None.
 - The command checks all of its addresses and the whole file before it prints anything.
 - `--message` needs at least one address, as the command does without it. Only the library's call
   takes no recipients, and gives an empty plan.
-- In a plan, recipients that are the same address count as one, with the first one's spelling and
-  place. `ann+a` and `ann+b` are two.
-- A plan lists the first recipient's destinations, then the second's that are new, and so on. Under
-  each are the recipients that lead to it, in the order given.
-- After the deliveries, each recipient that meets a loop or an unknown name is listed with all of
-  its own, as `failed` if it reaches no destination, and otherwise as `partial`.
-- An address has a tag only when it's treated as a known name followed by `+`. The tag is all that
-  follows that plus, in lower case. An empty tag is no tag.
-- Mail carries its tag through every rule and into a kept copy, until a target's own tag replaces
-  it. A remote address never gains one.
-- Of several routes from a recipient to a mailbox, the one through the fewest rules decides the tag,
-  even if it brings none. In a tie, it's the one that takes the earlier target where they part.
 - A plan takes about as long as asking about each recipient in turn.

@@ -2,7 +2,8 @@
 
 A Stet library, `recipients`, that tells a mail server where a message should go. It expands an
 address through aliases, forwards, plus addresses and catchalls into unique destinations, and tells
-a kept copy apart from a forwarding loop. A small command drives it.
+a kept copy apart from a forwarding loop. It also plans a whole message, so that nobody gets it
+twice. A small command drives it.
 
 ## The command
 
@@ -21,6 +22,24 @@ prints
 A name at a hosted domain that no rule takes is printed as `unknown ADDRESS`. The exit code is 0 if
 all the mail can be delivered, 1 after a loop or an unknown name, 2 for a bad rules file, address or
 command line, and 3 if output was lost.
+
+With `--message`, the addresses are the recipients of one message, and the command prints its
+[plan](#a-messages-plan). The exit codes are the same.
+
+    tmp/main --message example.rules team+news@example.com ann+receipts@example.com help@example.com
+
+prints
+
+    mailbox bob@example.com
+      for team+news@example.com tag news
+    mailbox ann@example.com
+      for team+news@example.com tag news
+      for ann+receipts@example.com tag receipts
+    remote ann@home.example
+      for team+news@example.com
+      for ann+receipts@example.com
+    failed help@example.com
+      loop alias help@example.com -> alias support@example.com -> alias help@example.com
 
 ## The library
 
@@ -49,6 +68,30 @@ fn main() {
 - If your rules aren't in a file, use `Rules.new()` and its `add_domain`, `add_mailbox`,
   `add_forward`, `add_alias` and `add_catchall`. Add a domain before its rules, and a mailbox before
   its forward.
+
+For a whole message, `plan_message` takes all of its recipients and returns their `Plan`. It never
+fails, so look at `failures`. No recipients give an empty plan.
+
+```stet
+fn deliver(rules: recipients.Rules, addresses: [Address]) {
+  plan = recipients.plan_message(rules, addresses)
+  for delivery in plan.deliveries {
+    Console.print("send one copy to {delivery.destination}")
+    for arrival in delivery.arrivals {
+      Console.print("  if that bounces, tell the sender about {arrival.recipient.value}")
+      if arrival.tag is some(tag) { Console.print("  it's tagged {tag}") }
+    }
+  }
+
+  for failure in plan.failures {
+    Console.print("{if failure.is_partial { "some" } else { "all" }} of {failure.recipient} failed")
+  }
+}
+```
+
+- A failure also has the recipient's `loops` and `unknown` names.
+- **The sender chooses a tag,** and it can have `/` and `..` in it. Check it before you use it as a
+  folder's name.
 
 ## The rules file
 
@@ -83,6 +126,36 @@ A mailbox whose forward names it, with or without a tag, **keeps a copy**: it ge
 A circle of rules on which nobody keeps a copy is a **loop**, even if some mail also leaves it. Of
 loops that share a rule only one is reported, so mending it may show another.
 
+Two of these rules can cost someone mail:
+
+- **A forward that returns only through an alias keeps no copy.** With `forward ann -> team` and
+  `alias team -> ann, bob`, Ann gets nothing, and a loop is reported. Name her in her own forward.
+- **Remote addresses that differ only in case get one copy,** with no warning. If the other server
+  tells `Bob@far.example` from `bob@far.example`, only the one that's listed first gets the mail.
+
+## A message's plan
+
+**Recipients** that are the same address count as one, with the first one's spelling and place.
+`ann+a` and `ann+b` are two.
+
+**Deliveries** list each destination once: the first recipient's, then the second's that are new,
+and so on. A remote address keeps the spelling that's listed first. Under each is every recipient
+that leads to it, in the order given.
+
+**Tags** are shown under a mailbox, for each recipient whose mail arrives with one.
+
+- An address has a tag only in case 3 above. It's all that follows the known name's `+`, in lower
+  case as names are. An empty tag is no tag.
+- Mail carries its tag through aliases, forwards and catchalls, and into a kept copy. A target's own
+  tag replaces it, also where a forward names its own mailbox.
+- Of several routes from one recipient to a mailbox, the one through the fewest rules decides, even
+  if it brings no tag. In a tie, it's the one that takes the earlier target where they part.
+- A remote address is passed on as written, and never gains a tag.
+
+**Failures** come last, in the order given. A recipient that meets a loop or an unknown name is
+`failed` if it reaches no destination, and `partial` if it reaches some. Each has all of its own
+loops and unknown names, even if another recipient has them too.
+
 ## What's proved, and what's tested
 
 Proved, for any rules and any address that have been read:
@@ -103,12 +176,20 @@ Proved, for any rules and any address that have been read:
 - Mail never vanishes: there's always a destination, a loop or an unknown name. `expand` succeeds
   exactly when there's no loop and no unknown name, and otherwise its failure holds all that
   `expand_partial` returns.
+- A message reaches exactly the destinations that its recipients would reach one by one, each once.
+  Those depend on the rules alone, so a carried tag never changes who gets it.
+- A recipient is listed under a destination exactly when it leads there, once, and as it was first
+  spelled. Each recipient is under a destination or listed as failed, and never both.
+- A plan's failures are just the recipients that meet a loop or an unknown name, each with those
+  that it would meet alone. One is partial exactly when it reaches a destination.
+- An address's own tag is all that follows the longest known name and a `+`, unless that's empty.
+  Which tag reaches a mailbox is only tested.
 
-Proved for any input at all: nothing in the library panics, and `Address.parse`, `expand` and
-`expand_partial` always end. These proofs don't cover running out of memory or say how long a call
-takes, and they trust the claims of Stet's own libraries. `stet add` still mentions 2 loops that may
-not terminate, since it doesn't read claims. Those are the two that are proved to end, so your own
-program can say `must not panic` and `must terminate`.
+Proved for any input at all: nothing in the library panics, and `Address.parse`, `expand`,
+`expand_partial` and `plan_message` always end. These proofs don't cover running out of memory or
+say how long a call takes, and they trust the claims of Stet's own libraries. `stet add` still
+mentions 2 loops that may not terminate, since it doesn't read claims. Those are the two that are
+proved to end, so your own program can say `must not panic` and `must terminate`.
 
 Only tested:
 
@@ -119,5 +200,8 @@ Only tested:
 - Which reason and line number a refusal gives.
 - The order of the results, which spelling of a remote address is passed on, and that an unknown
   name is listed once. These are compared with a slow model on random rules.
-- The command, which is also run on chains, loops and lists of 100,000 addresses.
+- The order of a plan, how a tag is carried and replaced, which route decides it, and that a remote
+  address has none. These are compared with the same model, which tries every route.
+- The command, which is also run on chains, loops and lists of 100,000 addresses, and on messages
+  with 10,000 recipients, or ten that each lead to 100,000 mailboxes.
 - That a project which adds the library passes its own proofs.
