@@ -1,12 +1,18 @@
 # Notes
 
 ## Open questions
-None.
+1. **What should mail do if it leads only to retired names,** as with `alias sales -> cy`? The ticket
+   says that a retired target gives no line and is no failure, but then this mail would vanish,
+   against rules 6 and 13. So just when an address would give no line at all, it fails, and the
+   retired names that it reaches are shown as unknown. Should it show the address itself instead?
+2. **Should a mailbox get its own mail again once all that it forwards to is retired?** Today it
+   doesn't, since its forward doesn't name it. Mail sent straight to it fails as above, but a list
+   that also reaches somebody else passes over it with no warning.
 
 ## Rules that must always hold
 1. Everyone that my rules lead to gets the message, and nobody else does.
 2. Nobody gets it twice, however many routes reach them.
-3. A catchall never takes mail meant for a known name, tagged or not.
+3. A catchall never takes mail meant for a known name, tagged or not. A retired name is known.
 4. If my mailbox forwards to itself, I keep a copy, and that is never called a loop.
 5. A circle of rules that just passes mail around is reported, or shares a rule with one that is,
    and each path that's reported really is a circle.
@@ -20,6 +26,8 @@ None.
     once. A carried tag never changes who gets it.
 12. A recipient is listed under a destination exactly when it leads there.
 13. No recipient is forgotten: each is under a destination or listed as failed, never both.
+14. Everyone else on a list gets the message, with the same tag, just as if the list didn't name a
+    retired address.
 
 ## Other rules that a user would notice
 - A tag isn't part of a mailbox destination, so `ann+a` and `ann+b` are one delivery. Only a
@@ -31,6 +39,11 @@ None.
   forward to the other.
 - Of loops that share a rule only one is reported, since there can be exponentially many.
 - A name can't be both an alias and a mailbox. A forward is the way to redirect a mailbox.
+- A retired name can't be a mailbox or an alias, or have a forward.
+- Mail sent straight to a retired name is unknown, tag and all. An alias, a forward or a catchall
+  passes over one, with no line and no failure, unless the address would then give no line at all.
+- Retiring `ann+shop` stops that address, and not the tag: `team+shop` still reaches Ann tagged
+  `shop`. But `forward ann -> ann+shop` then names the retired address, and so keeps no copy.
 - An alias that names itself is a loop, and so is a catchall that sends to a name that only it takes.
 - A subdomain isn't hosted unless it's declared too.
 - Destinations are listed nearest first, and then in the order that the targets were written.
@@ -51,7 +64,7 @@ None.
   domain, but `[IPv6:::ffff:192.0.2.1]` isn't `[192.0.2.1]`. Hosting both takes two `domain` lines.
 - Mailboxes, unknown names and the rules in a loop are printed in lower case, with ASCII domains.
   That's Unicode's folded case, in which a final `ς` is `σ`, and Cherokee is in capitals.
-- Repeating a `domain` or a `mailbox` line does nothing.
+- Repeating a `domain`, a `mailbox` or a `retired` line does nothing.
 - After the start of a line, a word such as `#ann@example.com` is refused, since it could be an
   address or a comment. So an address that begins with `#` can only be added by a call. The rules
   file has no escape for it.
