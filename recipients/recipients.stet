@@ -46,7 +46,7 @@ pub Loop is Shown {
 }
 
 // All that becomes of mail for one address. `unknown` has the names at hosted domains that it
-// reaches and no rule takes.
+// reaches and no rule takes, or that are retired.
 pub data Expansion { destinations: List<Destination>, loops: List<Loop>, unknown: List<Name> }
 
 pub fn Expansion.is_complete(self) -> Bool { @loops.is_empty() and @unknown.is_empty() }
@@ -87,7 +87,9 @@ pub fn expand_partial(rules: Rules, address: Address) -> Expansion {
 
   // Everyone that the rules lead to gets the message, nobody else does, and nobody gets it twice.
   claim are_destinations_of(reached, result.destinations)
-  claim every name: Name { result.unknown.has(name) == reached.has(:unknown(name)) }
+  claim every name: Name {
+    result.unknown.has(name) == (reached.has(:unknown(name)) or reached.has(:retired(name)))
+  }
 
   // A mailbox that forwards to itself gets local delivery.
   claim every step in reached {
@@ -239,14 +241,16 @@ fn destination_at(step: Step) -> Destination? {
   match step {
     :mailbox(name) => :mailbox(name)
     :remote(address) => :remote(address)
-    :alias(_) | :forward(_) | :catchall(_) | :unknown(_) => none
+    :alias(_) | :forward(_) | :catchall(_) | :unknown(_) | :retired(_) => none
   }
 }
 
 fn unknown_among(steps: [Step]) -> List<Name> {
-  claim every name: Name { result.has(name) == steps.has(:unknown(name)) }
+  claim every name: Name {
+    result.has(name) == (steps.has(:unknown(name)) or steps.has(:retired(name)))
+  }
 
-  steps.filter_map(step => if step is :unknown(name) { name } else { none })
+  steps.filter_map(step => if step is :unknown(name) | :retired(name) { name } else { none })
 }
 
 fn loops_among(rules: Rules, steps: Reached) -> List<Loop> {
@@ -301,7 +305,7 @@ spec fn are_destinations_of(steps: [Step], destinations: [Destination]) -> Bool 
     match step {
       :mailbox(name) => any found in destinations { found.name() == name }
       :remote(address) => any found in destinations { found.name() == address.name }
-      :alias(_) | :forward(_) | :catchall(_) | :unknown(_) => true
+      :alias(_) | :forward(_) | :catchall(_) | :unknown(_) | :retired(_) => true
     }
   })
     and (every found in destinations {

@@ -7,7 +7,7 @@ import ./address { Address, Domain, Name }
 type Targets = List<Address> where not it.is_empty()
 
 // What a known name is. A forward belongs to a real mailbox.
-type Entry = mailbox | forward(Targets) | alias(Targets)
+type Entry = mailbox | forward(Targets) | alias(Targets) | retired
 
 // One thing that the administrator has said.
 internal type Rule =
@@ -16,6 +16,7 @@ internal type Rule =
   | forward(Name, List<Address>)
   | alias(Name, List<Address>)
   | catchall(Domain, List<Address>)
+  | retired(Name)
 
 pub type Rules { domains: Set<Domain>, names: Map<Name, Entry>, catchalls: Map<Domain, Targets> }
   // No rule can take mail for a domain that isn't hosted here.
@@ -29,6 +30,7 @@ pub type Rules { domains: Set<Domain>, names: Map<Name, Entry>, catchalls: Map<D
   }
 
 // A place that mail can be on its way. The first three are rules, and the others are ends.
+// An unknown or a retired name keeps its tag.
 pub type Step =
   | alias(Name)
   | forward(Name)
@@ -36,6 +38,7 @@ pub type Step =
   | mailbox(Name)
   | remote(Address)
   | unknown(Name)
+  | retired(Name)
 
 pub Step is Shown {
   fn text(self) -> Text {
@@ -46,6 +49,7 @@ pub Step is Shown {
       :mailbox(name) => "mailbox {name}"
       :remote(address) => "remote {address}"
       :unknown(name) => "unknown {name}"
+      :retired(name) => "retired {name}"
     }
   }
 }
@@ -59,6 +63,8 @@ pub type Refusal =
   | already_forwarded(Name)
   | already_has_catchall(Domain)
   | no_targets
+  | already_retired(Name)
+  | still_in_use(Name)
 
 pub Refusal is Shown {
   fn text(self) -> Text {
@@ -70,6 +76,8 @@ pub Refusal is Shown {
       :already_forwarded(name) => "{name} already has a forward"
       :already_has_catchall(domain) => "{domain} already has a catchall"
       :no_targets => "a rule needs at least one address to send to"
+      :already_retired(name) => "{name} is retired, so it can't be a mailbox or an alias"
+      :still_in_use(name) => "{name} is still a mailbox or an alias, so it can't be retired"
     }
   }
 }
@@ -90,12 +98,14 @@ pub fn Rules.add_domain(edit self, domain: Domain) {
 // Adding a mailbox a second time does nothing.
 pub fn Rules.add_mailbox(edit self, name: Name) fails Refusal {
   claim succeeds
-    == ((old @domains).has(name.domain) and (old @names).get(name) is not some(:alias(_)))
+    == ((old @domains).has(name.domain)
+      and (old @names).get(name) is not some(:alias(_) | :retired))
   claim if fails { identical(self, old self) }
   claim if succeeds { @adds_only(:mailbox(name), old self) }
 
   @check_hosted(name.domain)
   if @names.get(name) is some(:alias(_)) { fail Refusal.already_an_alias(name) }
+  if @names.get(name) is some(:retired) { fail Refusal.already_retired(name) }
   if not @names.has(name) { @names[name] = :mailbox }
 }
 
@@ -108,6 +118,7 @@ pub fn Rules.add_alias(edit self, name: Name, targets: [Address]) fails Refusal 
 
   @check_hosted(name.domain)
   if @names.get(name) is some(:alias(_)) { fail Refusal.already_an_alias(name) }
+  if @names.get(name) is some(:retired) { fail Refusal.already_retired(name) }
   if @names.has(name) { fail Refusal.already_a_mailbox(name) }
   @names[name] = :alias(checked_targets(targets))
 }
@@ -137,6 +148,21 @@ pub fn Rules.add_catchall(edit self, domain: Domain, targets: [Address]) fails R
   @catchalls[domain] = checked_targets(targets)
 }
 
+// Stops a name's mail, which no catchall then takes. Retiring it a second time does nothing.
+pub fn Rules.add_retired(edit self, name: Name) fails Refusal {
+  claim succeeds
+    == ((old @domains).has(name.domain) and (old @names).get(name) is none | some(:retired))
+  claim if fails { identical(self, old self) }
+  claim if succeeds { @adds_only(:retired(name), old self) }
+
+  @check_hosted(name.domain)
+  if @names.get(name) is some(:mailbox | :forward(_) | :alias(_)) {
+    fail Refusal.still_in_use(name)
+  }
+
+  @names[name] = :retired
+}
+
 fn Rules.check_hosted(self, domain: Domain) {
   if not @domains.has(domain) { fail Refusal.not_hosted(domain) }
 }
@@ -148,6 +174,7 @@ fn checked_targets(targets: [Address]) -> Targets {
 // Returns the first step that mail for an address takes. The first of these decides:
 // 1. It's remote if its domain isn't hosted here.
 // 2. The known name that it's meant for: its forward if it has one, or else its mailbox or alias.
+//    A retired name is known too, and its mail goes no further.
 // 3. The domain's catchall.
 // 4. It's unknown.
 pub fn Rules.lookup(self, address: Address) -> Step {
@@ -163,6 +190,7 @@ pub fn Rules.lookup(self, address: Address) -> Step {
     :forward(name) => @is_best_match(address.name, name) and @names.get(name) is some(:forward(_))
     :mailbox(name) => @is_best_match(address.name, name) and @names.get(name) is some(:mailbox)
     :alias(name) => @is_best_match(address.name, name) and @names.get(name) is some(:alias(_))
+    :retired(name) => name == address.name and @is_retired(name)
     :catchall(domain) => domain == domain_of_address
     :unknown(name) => name == address.name and not is_known and @domains.has(domain_of_address)
     :remote(same) => same == address and not is_known and not @domains.has(domain_of_address)
@@ -173,6 +201,7 @@ pub fn Rules.lookup(self, address: Address) -> Step {
       :forward(_) => :forward(name)
       :mailbox => :mailbox(name)
       :alias(_) => :alias(name)
+      :retired => :retired(address.name)
     }
   }
 
@@ -253,7 +282,7 @@ internal fn Rules.targets_of(self, step: Step) -> [Address] {
       :alias(name) => @has(:alias(name, targets))
       :forward(name) => @has(:forward(name, targets))
       :catchall(domain) => @has(:catchall(domain, targets))
-      :mailbox(_) | :remote(_) | :unknown(_) => false
+      :mailbox(_) | :remote(_) | :unknown(_) | :retired(_) => false
     }
   }
 
@@ -261,7 +290,7 @@ internal fn Rules.targets_of(self, step: Step) -> [Address] {
     :alias(name) => if @names.get(name) is some(:alias(targets)) { return targets }
     :forward(name) => if @names.get(name) is some(:forward(targets)) { return targets }
     :catchall(domain) => if @catchalls.get(domain) is some(targets) { return targets }
-    :mailbox(_) | :remote(_) | :unknown(_) => {}
+    :mailbox(_) | :remote(_) | :unknown(_) | :retired(_) => {}
   }
 
   []
@@ -275,6 +304,7 @@ internal spec fn Rules.has(self, rule: Rule) -> Bool {
     :forward(name, targets) => @names.get(name) is some(:forward(stored)) and stored == targets
     :alias(name, targets) => @names.get(name) is some(:alias(stored)) and stored == targets
     :catchall(domain, targets) => @catchalls.get(domain) is some(stored) and stored == targets
+    :retired(name) => @names.get(name) is some(:retired)
   }
 }
 
@@ -295,6 +325,11 @@ spec fn Rules.is_best_match(self, name: Name, best: Name) -> Bool {
   }
 }
 
+// Whether the longest known name that `name` is meant for is a retired one.
+internal spec fn Rules.is_retired(self, name: Name) -> Bool {
+  any known, entry in @names { entry is :retired and @is_best_match(name, known) }
+}
+
 // Whether these rules have the rule or the mailbox that a step names, and no name for a remote one.
 internal spec fn Rules.can_occur(self, step: Step) -> Bool {
   match step {
@@ -303,7 +338,7 @@ internal spec fn Rules.can_occur(self, step: Step) -> Bool {
     :catchall(domain) => @catchalls.has(domain)
     :mailbox(name) => @names.has(name)
     :remote(address) => not @names.has(address.name)
-    :unknown(_) => true
+    :unknown(_) | :retired(_) => true
   }
 }
 

@@ -98,6 +98,7 @@ test "a rule needs a hosted domain" {
   var rules = office()
   far = name_of("ann@far.example")
   expect rules.add_mailbox(far) fails :not_hosted(_)
+  expect rules.add_retired(far) fails :not_hosted(_)
   expect rules.add_alias(far, addresses_of("ann")) fails :not_hosted(_)
   expect rules.add_forward(far, addresses_of("ann")) fails :not_hosted(_)
   expect rules.add_catchall(far.domain, addresses_of("ann")) fails :not_hosted(_)
@@ -126,4 +127,26 @@ test "a rule needs a target" {
   expect rules.add_alias(name_of("void"), []) fails :no_targets
   expect rules.add_forward(name_of("ann"), []) fails :no_targets
   expect rules.add_catchall(domain_of("strict.example"), []) fails :no_targets
+}
+
+test "a retired name keeps its mail from the catchall, and the longest name still wins" {
+  var rules = office()
+  for name in ["Dee", "ann+shop", "c"] { rules.add_retired(name_of(name)) }
+  stopped = each("dee", "DEE+News", "dee+", "ann+shop", "ann+shop+sale", "c+")
+  expect rules.lookup(address_of(stopped)) == :retired(name_of(stopped))
+  untouched = address_of(each("ann", "ann+shopping", "c++", "c+++x", "deer", "dee@strict.example"))
+  expect rules.lookup(untouched) == office().lookup(untouched)
+}
+
+test "a name can't be both retired and in use, whichever comes first" {
+  var rules = office()
+  dee = name_of("dee")
+  rules.add_retired(dee)
+  before = rules
+  expect rules.add_retired(name_of(each("Ann", "bob", "team"))) fails :still_in_use(_)
+  expect rules.add_mailbox(dee) fails :already_retired(_)
+  expect rules.add_alias(dee, addresses_of("ann")) fails :already_retired(_)
+  expect rules.add_forward(dee, addresses_of("ann")) fails :not_a_mailbox(_)
+  rules.add_retired(name_of("DEE"))
+  expect rules == before
 }

@@ -5,6 +5,7 @@
 //     forward  ann@example.com  -> ann@example.com, ann@home.example  # keeps a copy
 //     alias    team@example.com -> ann@example.com, bob@far.example
 //     catchall example.com      -> team@example.com
+//     retired  cy@example.com
 
 pub module
 
@@ -18,6 +19,7 @@ import ./rules { Rule }
 pub table Keyword | stage: Int | form: Str {
   domain          | 0          | "domain DOMAIN"
   mailbox         | 1          | "mailbox ADDRESS"
+  retired         | 1          | "retired ADDRESS"
   forward         | 2          | "forward ADDRESS -> ADDRESS, ..."
   alias           | 2          | "alias ADDRESS -> ADDRESS, ..."
   catchall        | 2          | "catchall DOMAIN -> ADDRESS, ..."
@@ -35,7 +37,8 @@ pub type Problem =
 pub Problem is Shown {
   fn text(self) -> Text {
     match self {
-      :unknown_keyword(word) => "'{word}' isn't domain, mailbox, forward, alias or catchall"
+      :unknown_keyword(word) =>
+        "'{word}' isn't domain, mailbox, forward, alias, catchall or retired"
       :wrong_form(keyword) => "expected '{keyword.form}'"
       :bad_address(word) => "'{word}' isn't an email address"
       :bad_domain(word) => "'{word}' isn't a domain"
@@ -144,6 +147,7 @@ fn parse_rule(keyword: Keyword, words: [Str]) -> Rule {
     (:forward, [name, "->", ..]) => :forward(parse_address(name).name, parse_targets(words[2..]))
     (:alias, [name, "->", ..]) => :alias(parse_address(name).name, parse_targets(words[2..]))
     (:catchall, [domain, "->", ..]) => :catchall(parse_domain(domain), parse_targets(words[2..]))
+    (:retired, [name]) => :retired(parse_address(name).name)
     else => fail Problem.wrong_form(keyword)
   }
 }
@@ -163,6 +167,7 @@ fn add(edit rules: Rules, rule: Rule) {
     :forward(name, targets) => rules.add_forward(name, targets)
     :alias(name, targets) => rules.add_alias(name, targets)
     :catchall(domain, targets) => rules.add_catchall(domain, targets)
+    :retired(name) => rules.add_retired(name)
   }
 }
 

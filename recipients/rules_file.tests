@@ -5,6 +5,7 @@ const sample = """
   mailbox  ann@example.com
   forward  ann@example.com  -> ann@example.com, ann@home.example  # keeps a copy
   alias    team@example.com -> ann@example.com,b#b@far.example cy@far.example
+  retired  Cy@example.com
 
   #alias old@example.com -> ann@example.com
   catchall Example.COM      -> team@example.com  # ask ann@example.com
@@ -17,6 +18,7 @@ fn sample_rules() -> Rules {
   rules.add_forward(name_of("ann"), addresses_of("ann ann@home.example"))
   rules.add_alias(name_of("team"), addresses_of("ann b#b@far.example cy@far.example"))
   rules.add_catchall(domain_of("example.com"), addresses_of("team"))
+  rules.add_retired(name_of("cy"))
   rules
 }
 
@@ -92,24 +94,29 @@ test "a file is refused for just the reasons that README.md gives, in any order 
     "alias a@x.test -> b@far.test",
     "alias b@y.test -> a@x.test",
     "catchall x.test -> b@far.test",
+    "retired a@x.test",
   ]
 
-  for code in 0..7 * 7 * 7 * 7 {
-    lines = [1, 7, 49, 343].map(place => choices[code / place % 7])
-    [x, y, mailbox, forward, alias, other_alias, catchall] =
-      choices.map(choice => lines.count(line => line == choice)) else panic("there are seven")
-    is_hosted = (x > 0 or mailbox + forward + alias + catchall == 0) and (y > 0 or other_alias == 0)
+  for code in 0..8 * 8 * 8 * 8 {
+    lines = [1, 8, 64, 512].map(place => choices[code / place % 8])
+    [x, y, mailbox, forward, alias, other_alias, catchall, retired] =
+      choices.map(choice => lines.count(line => line == choice)) else panic("there are eight")
+    is_hosted =
+      (x > 0 or mailbox + forward + alias + catchall + retired == 0) and (y > 0 or other_alias == 0)
     is_repeated = [forward, alias, other_alias, catchall].any(count => count > 1)
     fits_mailbox = if mailbox > 0 { alias == 0 } else { forward == 0 }
-    expect is_accepted(lines.join("\n")) == (is_hosted and not is_repeated and fits_mailbox)
+    fits_retired = retired == 0 or mailbox + alias == 0
+    expect is_accepted(lines.join("\n"))
+      == (is_hosted and not is_repeated and fits_mailbox and fits_retired)
   }
 }
 
 test "a line that can't be read is named" {
   expect complaint("\nAlias b@x.test -> a@x.test")
-    == "line 4: 'Alias' isn't domain, mailbox, forward, alias or catchall"
+    == "line 4: 'Alias' isn't domain, mailbox, forward, alias, catchall or retired"
   expect complaint("alias b@x.test a@x.test") == "line 3: expected 'alias ADDRESS -> ADDRESS, ...'"
   expect complaint("mailbox b@x.test c@x.test") == "line 3: expected 'mailbox ADDRESS'"
+  expect complaint("retired b@x.test -> a@x.test") == "line 3: expected 'retired ADDRESS'"
   expect complaint("domain") == "line 3: expected 'domain DOMAIN'"
   expect complaint("alias b@x.test -> a") == "line 3: 'a' isn't an email address"
   expect complaint("catchall @x.test -> a@x.test") == "line 3: '@x.test' isn't a domain"

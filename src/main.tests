@@ -121,12 +121,15 @@ test "help is printed, and exits with 3 if it's lost" with scenarios {
   })
 }
 
+fn expect_output(rules_text: Str, arguments: Str, exit_code: u8, output: Str) {
+  scenarios.run(main, autostart: false, files: [("rules", rules_text)], () => {
+    expect run_command(arguments) == CommandResult { exit_code, stdout: "{output}\n" }
+  })
+}
+
 // Runs --message, and expects exactly this plan and exit code.
 fn expect_plan(rules_text: Str, addresses: [Str], exit_code: u8, plan: Str) {
-  scenarios.run(main, autostart: false, files: [("rules", rules_text)], () => {
-    expect run_command("--message rules {addresses.join(" ")}")
-      == CommandResult { exit_code, stdout: "{plan}\n" }
-  })
+  expect_output(rules_text, "--message rules {addresses.join(" ")}", exit_code, plan)
 }
 
 test "a message to a list with copies to its members reaches each once" with scenarios {
@@ -310,4 +313,65 @@ test "two mailboxes that forward to each other keep their copies' tags" with sce
       for bob+bills@x.test tag bills
     """
   expect_plan(file, ["ann@x.test", "bob+bills@x.test"], 0, plan)
+}
+
+test "mail sent straight to a retired name is unknown, even with a catchall" with scenarios {
+  file = """
+    retired Cy@x.test
+    domain x.test
+    mailbox ann@x.test
+    catchall x.test -> ann@x.test
+    retired cy@x.test
+    """
+  output = """
+    cy@x.test
+      unknown cy@x.test
+    CY+News@x.test
+      unknown cy+news@x.test
+    cyril@x.test
+      mailbox ann@x.test
+    """
+  expect_output(file, "rules cy@x.test CY+News@x.test cyril@x.test", 1, output)
+}
+
+test "the longest name wins, whether it's retired or not" with scenarios {
+  file = """
+    domain x.test
+    mailbox ann@x.test
+    retired ann+shop@x.test
+    retired cy@x.test
+    mailbox cy+work@x.test
+    """
+  output = """
+    ann+shop@x.test
+      unknown ann+shop@x.test
+    ann+shop+sale@x.test
+      unknown ann+shop+sale@x.test
+    ann+shopping@x.test
+      mailbox ann@x.test
+    cy+work+urgent@x.test
+      mailbox cy+work@x.test
+    cy+home@x.test
+      unknown cy+home@x.test
+    """
+  names = ["ann+shop", "ann+shop+sale", "ann+shopping", "cy+work+urgent", "cy+home"]
+  expect_output(file, "rules {names.map(name => "{name}@x.test").join(" ")}", 1, output)
+}
+
+test "a retired name that's in use or isn't hosted is refused, with its line" with scenarios {
+  (lines, message) = each(
+    (
+      "mailbox ann@x.test\nmailbox cy@x.test\nretired CY@x.test",
+      "line 4: cy@x.test is still a mailbox or an alias, so it can't be retired",
+    ),
+    (
+      "mailbox ann@x.test\nretired team@x.test\nalias team@x.test -> ann@x.test",
+      "line 4: team@x.test is retired, so it can't be a mailbox or an alias",
+    ),
+    ("retired cy@far.test\nmailbox ann@x.test", "line 2: far.test isn't declared as a domain"),
+  )
+
+  scenarios.run(main, autostart: false, files: [("rules", "domain x.test\n{lines}\n")], () => {
+    expect run_command("rules ann@x.test") == refusal(message)
+  })
 }
