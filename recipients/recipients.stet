@@ -46,7 +46,7 @@ pub Loop is Shown {
 }
 
 // All that becomes of mail for one address. `unknown` has the names at hosted domains that it
-// reaches and no rule takes, or that are retired.
+// reaches and no rule takes. If it reaches nothing but retired names, it has those.
 pub data Expansion { destinations: List<Destination>, loops: List<Loop>, unknown: List<Name> }
 
 pub fn Expansion.is_complete(self) -> Bool { @loops.is_empty() and @unknown.is_empty() }
@@ -87,8 +87,14 @@ pub fn expand_partial(rules: Rules, address: Address) -> Expansion {
 
   // Everyone that the rules lead to gets the message, nobody else does, and nobody gets it twice.
   claim are_destinations_of(reached, result.destinations)
+
+  // A retired name is passed over, unless nothing else becomes of the mail.
+  spec has_nothing_else = result.destinations.is_empty()
+    and result.loops.is_empty()
+    and every step in reached { step is not :unknown(_) }
   claim every name: Name {
-    result.unknown.has(name) == (reached.has(:unknown(name)) or reached.has(:retired(name)))
+    result.unknown.has(name)
+      == reached.has(if has_nothing_else { :retired(name) } else { :unknown(name) })
   }
 
   // A mailbox that forwards to itself gets local delivery.
@@ -126,11 +132,19 @@ pub fn expand_partial(rules: Rules, address: Address) -> Expansion {
 }
 
 fn expansion_of(rules: Rules, steps: Reached) -> Expansion {
-  Expansion {
+  var expansion = Expansion {
     destinations: destinations_among(steps.keys()),
     loops: loops_among(rules, steps),
     unknown: unknown_among(steps.keys()),
   }
+
+  // Retired names are passed over, unless the mail would then vanish. That's so if it's sent
+  // straight to one, or to a list that has nobody else left.
+  if expansion.destinations.is_empty() and expansion.is_complete() {
+    expansion.unknown = retired_among(steps.keys())
+  }
+
+  expansion
 }
 
 // Visits each step once, so that neither a loop nor many routes to one step can multiply the work.
@@ -246,11 +260,15 @@ fn destination_at(step: Step) -> Destination? {
 }
 
 fn unknown_among(steps: [Step]) -> List<Name> {
-  claim every name: Name {
-    result.has(name) == (steps.has(:unknown(name)) or steps.has(:retired(name)))
-  }
+  claim every name: Name { result.has(name) == steps.has(:unknown(name)) }
 
-  steps.filter_map(step => if step is :unknown(name) | :retired(name) { name } else { none })
+  steps.filter_map(step => if step is :unknown(name) { name } else { none })
+}
+
+fn retired_among(steps: [Step]) -> List<Name> {
+  claim every name: Name { result.has(name) == steps.has(:retired(name)) }
+
+  steps.filter_map(step => if step is :retired(name) { name } else { none })
 }
 
 fn loops_among(rules: Rules, steps: Reached) -> List<Loop> {

@@ -252,3 +252,55 @@ test "tags that multiply at each level don't multiply the work" {
   alias(edit rules, "r100", "ann")
   expect anns_tag(rules, "r0") == "a99"
 }
+
+// The office, after dee, eve and ann+shop were retired.
+fn office_with_leavers() -> Rules {
+  var rules = office()
+  for name in ["dee", "eve", "ann+shop"] { rules.add_retired(name_of(name)) }
+  rules
+}
+
+test "expand fails for a retired name, but not for a list that names one" {
+  var rules = office_with_leavers()
+  alias(edit rules, "team", "dee ann")
+  expect expand(rules, address_of("team")) == [:mailbox(name_of("ann"))]
+  expect expand(rules, address_of("Dee+X")) fails problem
+    and "{problem}" == "unknown dee+x@example.com"
+}
+
+test "mail that leads only to retired names fails, and doesn't vanish" {
+  var rules = office_with_leavers()
+  alias(edit rules, "sales", "Dee+Sales eve EVE")
+  forward(edit rules, "bob", "sales")
+  rules.add_catchall(domain_of("example.com"), addresses_of("bob eve"))
+  expect outcome(rules, each("sales", "bob+x")) == "unknown dee+sales, unknown eve"
+  expect outcome(rules, "anybody") == "unknown eve, unknown dee+sales"
+  expect planned(rules, "sales ann")
+    == ["mailbox ann for ann", "failed sales: unknown dee+sales, unknown eve"]
+}
+
+test "a list of retired names is passed over too, if anything else becomes of the mail" {
+  var rules = office_with_leavers()
+  alias(edit rules, "sales", "dee eve")
+  alias(edit rules, "team", "sales ann")
+  alias(edit rules, "stale", "sales ghost")
+  alias(edit rules, "echo", "sales echo")
+  expect outcome(rules, "team") == "mailbox ann"
+  expect outcome(rules, "stale") == "unknown ghost"
+  expect outcome(rules, "echo") == "loop alias echo -> alias echo"
+  expect planned(rules, "team sales")
+    == ["mailbox ann for team", "failed sales: unknown dee, unknown eve"]
+}
+
+test "a retired plus address stops no carried tag, and lends no tag to the next target" {
+  var rules = office_with_leavers()
+  alias(edit rules, "team", "dee+old ann+shop ann")
+  expect anns_tag(rules, "team") == none
+  expect anns_tag(rules, "team+shop") == "shop"
+}
+
+test "a forward to a retired plus address of its own keeps no copy" {
+  var rules = office_with_leavers()
+  forward(edit rules, "ann", "ann+shop bob")
+  expect outcome(rules, "ann") == "mailbox bob"
+}

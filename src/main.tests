@@ -375,3 +375,66 @@ test "a retired name that's in use or isn't hosted is refused, with its line" wi
     expect run_command("rules ann@x.test") == refusal(message)
   })
 }
+
+test "a list passes over a retired name, and the catchall gets no copy" with scenarios {
+  file = """
+    domain x.test
+    mailbox ann@x.test
+    mailbox boss@x.test
+    retired cy@x.test
+    alias team@x.test -> cy@x.test, ann@x.test, Cy+team@x.test, cy@far.test
+    catchall x.test -> boss@x.test
+    """
+  expect_output(
+    file,
+    "rules team@x.test",
+    0,
+    "team@x.test\n  mailbox ann@x.test\n  remote cy@far.test",
+  )
+}
+
+test "a retired recipient fails, while a forward and a catchall pass over it" with scenarios {
+  file = """
+    domain x.test
+    mailbox ann@x.test
+    mailbox bob@x.test
+    retired cy@x.test
+    forward ann@x.test -> cy+ann@x.test, ann@x.test
+    catchall x.test -> cy@x.test, bob+stray@x.test
+    """
+  plan = """
+    mailbox ann@x.test
+      for ann+bills@x.test tag bills
+    mailbox bob@x.test
+      for nobody@x.test tag stray
+    failed Cy@x.test
+      unknown cy@x.test
+    """
+  expect_plan(file, ["ann+bills@x.test", "Cy@x.test", "nobody@x.test"], 1, plan)
+}
+
+test "a retired name isn't among a list's problems, and hides none of them" with scenarios {
+  file = """
+    domain x.test
+    mailbox ann@x.test
+    retired cy@x.test
+    alias help@x.test -> help@x.test
+    alias dev@x.test -> cy@x.test, ann@x.test
+    alias team@x.test -> cy@x.test, gone@x.test, help@x.test, dev@x.test
+    """
+  plan = """
+    mailbox ann@x.test
+      for team+news@x.test tag news
+      for dev@x.test
+    partial team+news@x.test
+      loop alias help@x.test -> alias help@x.test
+      unknown gone@x.test
+    """
+  expect_plan(file, ["team+news@x.test", "dev@x.test"], 1, plan)
+}
+
+test "a list that has only retired names left exits with 1" with scenarios {
+  file = "domain x.test\nretired cy@x.test\nalias sales@x.test -> cy@x.test"
+  expect_output(file, "rules sales@x.test", 1, "sales@x.test\n  unknown cy@x.test")
+  expect_plan(file, ["sales@x.test"], 1, "failed sales@x.test\n  unknown cy@x.test")
+}
