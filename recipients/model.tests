@@ -16,7 +16,7 @@ const addresses: List<Text> = names
 // A rule's head is the first two words of its line, such as "alias a@x.test".
 type Model { lines: Map<Text, List<Text>> }
 
-fn random_model(seed: u64) -> Model {
+fn random_model(seed: u64, may_retire: Bool) -> Model {
   var rng = random.new(seed), lines = Map<Text, List<Text>>(), heads = List<Text>()
   for domain in hosted {
     lines["domain {domain}"] = []
@@ -34,6 +34,11 @@ fn random_model(seed: u64) -> Model {
     for _ in 0..=rng.below(3) {
       lines.get_or_insert(head, []).push(addresses[rng.below(addresses.size)])
     }
+  }
+
+  for name in names + ["ab@x.test", "b+t@x.test", "c+x@x.test", "b@y.test"] {
+    is_in_use = lines.has("mailbox {name}") or lines.has("alias {name}")
+    if may_retire and not is_in_use and rng.below(2) == 0 { lines["retired {name}"] = [] }
   }
 
   Model { lines }
@@ -60,6 +65,8 @@ fn Model.first_step(self, address: Str) -> Text {
       head = "{kind} {pieces[..count].join("+")}@{domain}"
       if @lines.has(head) { return head }
     }
+
+    if @lines.has("retired {pieces[..count].join("+")}@{domain}") { return "retired {lower}" }
   }
 
   if @lines.has("catchall {domain}") { "catchall {domain}" } else { "unknown {lower}" }
@@ -86,6 +93,10 @@ fn Model.beyond(self, start: Str, may_pass: fn(Str) -> Bool) -> Set<Text> {
   found
 }
 
+fn Model.meets_a_circle(self, first: Str) -> Bool {
+  @beyond(first, _ => true).any(step => @beyond(step, _ => true).has(step))
+}
+
 // The place that mail ends up by each route from `step` that has no rule twice. A route says which
 // target it takes at each rule.
 fn Model.ends(self, step: Str, passed: List<Text>, route: List<Int>) -> List<(List<Int>, Text)> {
@@ -101,10 +112,13 @@ fn Model.ends(self, step: Str, passed: List<Text>, route: List<Int>) -> List<(Li
 }
 
 // Nearest first, and then in the order that the targets were written. Of those that differ only in
-// case, the first stays.
+// case, the first stays. Retired names are passed over, unless that would leave no line at all.
 fn Model.ends_in_order(self, first: Str) -> List<Text> {
-  ends = @ends(first, [], []).sorted_by(((route, _)) => (route.size, route))
-  first_spellings(ends.map(((_, end)) => end))
+  routes = @ends(first, [], []).sorted_by(((route, _)) => (route.size, route))
+  ends = first_spellings(routes.map(((_, end)) => end))
+  others = ends.filter(end => not end.starts_with("retired"))
+  if not others.is_empty() or @meets_a_circle(first) { return others }
+  ends.map(end => end.replace("retired", "unknown"))
 }
 
 fn check(model: Model, seed: u64, start: Str) {
@@ -137,13 +151,14 @@ fn check(model: Model, seed: u64, start: Str) {
 }
 
 test "every address expands as the model says" (seed: u64) {
-  model = random_model(seed)
+  model = random_model(seed, may_retire: each(false, true))
   for start in addresses { check(model, seed, start) }
 }
 
 test "and so it does under a fixed thousand sets of rules" {
+  may_retire = each(false, true)
   for seed in 0..1000 {
-    model = random_model(u64(seed))
+    model = random_model(u64(seed), may_retire)
     for start in addresses { check(model, u64(seed), start) }
   }
 }
@@ -199,8 +214,8 @@ fn Model.deliveries(self, given: [Text]) -> List<Text> {
   lines
 }
 
-fn check_message(seed: u64) {
-  model = random_model(seed)
+fn check_message(seed: u64, may_retire: Bool) {
+  model = random_model(seed, may_retire)
   rules = rules_file.parse(model.file(seed))
   var rng = random.new(~seed)
   given = List.filled_by(rng.below(12), _ => addresses[rng.below(addresses.size)])
@@ -222,8 +237,34 @@ fn check_message(seed: u64) {
   }
 }
 
-test "every message is planned as the model says" (seed: u64) { check_message(seed) }
+test "every message is planned as the model says" (seed: u64) {
+  check_message(seed, may_retire: each(false, true))
+}
 
 test "and so are a fixed thousand messages" {
-  for seed in 0..1000 { check_message(u64(seed)) }
+  may_retire = each(false, true)
+  for seed in 0..1000 { check_message(u64(seed), may_retire) }
+}
+
+// The same rules, with retired names struck from each list that has anyone else.
+fn Model.tidied(self) -> Model {
+  var lines = Map<Text, List<Text>>()
+  for head, targets in @lines {
+    others = targets.filter(target => not @first_step(target).starts_with("retired"))
+    lines[head] = if others.is_empty() { targets } else { others }
+  }
+
+  Model { lines }
+}
+
+test "everyone else gets the message, with the same tag, as if no list named a retired address" {
+  given = addresses.map(text => address_of(text))
+  for seed in 0..1000 {
+    model = random_model(u64(seed), may_retire: true)
+    plan = plan_message(rules_file.parse(model.file(0)), given)
+    tidy_plan = plan_message(rules_file.parse(model.tidied().file(0)), given)
+    expect plan.deliveries == tidy_plan.deliveries
+    expect plan.failures.map(failure => (failure.recipient, failure.is_partial, failure.loops))
+      == tidy_plan.failures.map(failure => (failure.recipient, failure.is_partial, failure.loops))
+  }
 }

@@ -43,3 +43,18 @@ expect_count $n mailbox
 echo 'a chain in which every rule also leads back to the first'
 expand 1 'for (i = 0; i < n; i++) print "alias r" i "@x.test -> r" (i + 1) % n "@x.test, r0@x.test"'
 expect_count 1 loop
+
+echo 'a wide list on which every other name is retired, beside a catchall'
+expand 0 'print "catchall x.test -> caught@far.test"
+  for (i = 0; i < n; i++) print (i % 2 ? "retired" : "mailbox") " m" i "@x.test"
+  printf "alias r0@x.test ->"
+  for (i = 0; i < n; i++) printf " m%d+tag@x.test", i'
+expect_count $((n / 2)) 'mailbox m[0-9]*[02468]@'
+expect_count $((n / 2 + 1)) @
+
+echo 'a long chain that leads only to retired names'
+expand 1 'for (i = 0; i < n; i++) {
+  print "retired m" i "@x.test"
+  print "alias r" i "@x.test -> m" i "@x.test" (i + 1 < n ? ", r" i + 1 "@x.test" : "")
+}'
+expect_count $n 'unknown m'

@@ -43,3 +43,14 @@ plan 0 'for (i = 0; i < 100000; i++) print "alias r" i "@x.test -> r" i + 1 "@x.
   print "mailbox r100000@x.test"' \
   'print "r0+far@x.test"' \
   'print "mailbox r100000@x.test\n  for r0+far@x.test tag far"'
+
+echo '10,000 retired recipients, and a list that still names them all'
+plan 1 'print "mailbox ann@x.test"
+  for (i = 0; i < 10000; i++) print "retired m" i "@x.test"
+  printf "alias all@x.test ->"
+  for (i = 0; i < 10000; i++) printf " m%d+old@x.test", i
+  print " ann@x.test"' \
+  'for (i = 0; i < 10000; i++) print "m" i "@x.test"
+  print "all+news@x.test"' \
+  'print "mailbox ann@x.test\n  for all+news@x.test tag news"
+  for (i = 0; i < 10000; i++) print "failed m" i "@x.test\n  unknown m" i "@x.test"'
