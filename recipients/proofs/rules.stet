@@ -8,7 +8,8 @@ pub proof fn a_mailbox_gets_its_mail(rules: Rules, address: Address) {
   claim rules.lookup(address) is :mailbox(name) | :forward(name) and name == address.name
 }
 
-// Mail for a known name, with any tag, isn't caught, turned away or sent to another server.
+// Mail for a known name, with any tag, isn't caught, turned away or sent to another server. Only
+// retiring a longer name, such as ann+shop, stops some of it.
 pub proof fn a_known_name_keeps_its_mail(
   rules: Rules,
   known: Name,
@@ -18,15 +19,22 @@ pub proof fn a_known_name_keeps_its_mail(
   require rules.has(:mailbox(known)) or rules.has(:alias(known, targets))
   require is_meant_for(address.name, known)
 
-  claim rules.lookup(address) is :mailbox(_) | :forward(_) | :alias(_)
+  claim rules.lookup(address) is :mailbox(_) | :forward(_) | :alias(_) | :retired(_)
+  claim if rules.lookup(address) is :retired(_) {
+    any longer, _ in rules.names {
+      rules.has(:retired(longer))
+        and is_meant_for(address.name, longer)
+        and longer.local.size > known.local.size
+    }
+  }
 }
 
 // An address's own tag is all that follows the longest known name and a plus sign. It has none if
-// that's empty, or if it's meant for no known name.
+// that's empty, or if it's meant for a retired name or for no known name.
 pub proof fn a_tag_follows_the_known_name(rules: Rules, address: Address, known: Name) {
   spec tag = own_tag(address, rules.lookup(address))
 
-  claim if rules.is_best_match(address.name, known) {
+  claim if rules.is_best_match(address.name, known) and not rules.has(:retired(known)) {
     match tag {
       some(text) =>
         text.size > 0 and address.name.local.bytes == known.local.bytes + ['+'] + text.bytes
@@ -35,7 +43,8 @@ pub proof fn a_tag_follows_the_known_name(rules: Rules, address: Address, known:
   }
 
   claim if tag is not none {
-    any name, _ in rules.names { is_meant_for(address.name, name) }
+    not rules.is_retired(address.name)
+      and any name, _ in rules.names { is_meant_for(address.name, name) }
   }
 }
 
@@ -61,6 +70,7 @@ proof fn same_entry(a: Rules, b: Rules, name: Name) {
   claim a.names.get(name) == b.names.get(name)
 
   prove a.has(:mailbox(name)) == b.has(:mailbox(name))
+  prove a.has(:retired(name)) == b.has(:retired(name))
 
   if a.names.get(name) is some(:forward(targets)) { prove b.has(:forward(name, targets)) }
   if b.names.get(name) is some(:forward(targets)) { prove a.has(:forward(name, targets)) }
