@@ -5,7 +5,7 @@ pub module
 // A mail server calls this on any address that a stranger sends.
 must not panic
 
-part message, proofs/message, proofs/recipients
+part message, proofs/message, proofs/recipients, proofs/retired
 
 import ./address as addresses
 import ./circles

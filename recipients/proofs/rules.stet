@@ -29,6 +29,17 @@ pub proof fn a_known_name_keeps_its_mail(
   }
 }
 
+// A catchall never takes mail meant for a retired name, tagged or not. It stops there, unless a
+// longer name takes it.
+pub proof fn a_retired_name_is_never_caught(rules: Rules, retired: Name, address: Address) {
+  require rules.has(:retired(retired)), is_meant_for(address.name, retired)
+
+  claim rules.lookup(address) is not :catchall(_) | :remote(_)
+  claim if rules.is_best_match(address.name, retired) {
+    rules.lookup(address) == :retired(address.name)
+  }
+}
+
 // An address's own tag is all that follows the longest known name and a plus sign. It has none if
 // that's empty, or if it's meant for a retired name or for no known name.
 pub proof fn a_tag_follows_the_known_name(rules: Rules, address: Address, known: Name) {
