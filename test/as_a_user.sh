@@ -15,7 +15,9 @@ import mail/recipients { Address }
 import mail/recipients/rules_file
 
 fn main() -> u8 {
-  rules = rules_file.parse("domain x.test\nmailbox a@x.test") catch _ { return 2 }
+  var rules = rules_file.parse("domain x.test\nmailbox a@x.test") catch _ { return 2 }
+  leaver = Address.parse("cy@x.test") else return 2
+  rules.add_retired(leaver.name) catch _ { return 2 }
   address = Address.parse("a+news@x.test") else return 2
   _ = recipients.expand(rules, address) catch _ { return 1 }
   if recipients.plan_message(rules, [address]).failures.is_empty() { 0 } else { 1 }
