@@ -66,8 +66,8 @@ fn main() {
   `expansion` has the `loops`, the `unknown` names and the `destinations` that can still be reached.
 - `expand_partial` returns that expansion without failing, for a server that delivers what it can.
 - If your rules aren't in a file, use `Rules.new()` and its `add_domain`, `add_mailbox`,
-  `add_forward`, `add_alias` and `add_catchall`. Add a domain before its rules, and a mailbox before
-  its forward.
+  `add_forward`, `add_alias`, `add_catchall` and `add_retired`. Add a domain before its rules, and a
+  mailbox before its forward.
 
 For a whole message, `plan_message` takes all of its recipients and returns their `Plan`. It never
 fails, so look at `failures`. No recipients give an empty plan.
@@ -103,10 +103,11 @@ and a word that begins with `#` starts a comment.
     forward  ann@example.com  -> ann@example.com, ann@home.example  # redirects a mailbox
     alias    team@example.com -> ann@example.com, bob@far.example   # stands for others
     catchall example.com      -> team@example.com                   # takes unknown names
+    retired  cy@example.com                                         # gets no more mail
 
 The file is refused, with a line number, if a rule's domain isn't declared, a forward has no
-mailbox, a name is both a mailbox and an alias, a forward, alias or catchall is given twice, or one
-has no targets.
+mailbox, a name is more than one of a mailbox, an alias and retired, a forward, alias or catchall is
+given twice, or one has no targets.
 
 ## Which rule applies
 
@@ -114,7 +115,7 @@ For the address given, and again for each target of a rule, the first of these d
 
 1. If its domain isn't hosted here, it's a **remote** destination, tag and all.
 2. If it's a known name exactly, that name's **forward** applies, or else its **mailbox** or
-   **alias**.
+   **alias**. A [**retired**](#retired-names) name is known too, and its mail stops there.
 3. If it's a known name followed by `+` and a **tag**, it's treated as that name. The longest known
    name wins, so `ann+work+urgent` goes to `ann+work` if that is known, and otherwise to `ann`.
 4. The domain's **catchall** takes it.
@@ -132,6 +133,23 @@ Two of these rules can cost someone mail:
   `alias team -> ann, bob`, Ann gets nothing, and a loop is reported. Name her in her own forward.
 - **Remote addresses that differ only in case get one copy,** with no warning. If the other server
   tells `Bob@far.example` from `bob@far.example`, only the one that's listed first gets the mail.
+
+## Retired names
+
+When Cy leaves, replace her `mailbox` line, and any `forward` of hers, with `retired cy@example.com`.
+The lists that name her needn't change.
+
+- Mail sent straight to her is **unknown**, even where there's a catchall. It's shown tag and all,
+  as in `unknown cy+news@example.com`, and a plan lists that recipient as `failed`.
+- An alias, forward or catchall **passes over** her. That target gives no line and is no failure.
+- **Mail that leads only to retired names fails,** since it would otherwise vanish. With
+  `alias sales -> cy`, mail for `sales` gives `unknown cy@example.com`. That's only for an address
+  that would give no other line.
+- The longest name wins, as usual. `retired ann+shop@example.com` stops `ann+shop` and
+  `ann+shop+sale`, while Ann gets the rest of her mail. A mailbox `cy+work` still gets its own.
+
+**Check the forwards to a name that you retire.** With `forward bob -> cy`, Bob gets nothing, and a
+list that reaches him and somebody else reports no problem.
 
 ## A message's plan
 
@@ -167,9 +185,13 @@ Proved, for any rules and any address that have been read:
   that were read from them. The order that rules came in doesn't change which one an address meets,
   or where that one sends it.
 - All five cases apply in the order above. An address is remote exactly when its domain isn't
-  hosted, and a catchall never takes mail meant for a known name, tagged or not.
+  hosted, and a catchall never takes mail meant for a known name, retired or not, tagged or not.
 - The destinations and unknown names are exactly those that the rules lead to, and no destination
-  appears twice.
+  appears twice. The retired names that mail reaches count as unknown exactly when it meets no
+  destination, loop or other unknown name.
+- Mail sent straight to a retired name reaches nobody, and is unknown, tag and all.
+- Naming a retired address among a rule's targets changes nobody else's delivery: the same
+  destinations are reached. That they get the same tags, in the same order, is only tested.
 - A mailbox that forwards to itself gets local delivery, and is never part of a loop.
 - Each reported loop is a real circle that the mail reaches. Every such circle is reported, or
   shares a rule with one that is. No rule is reported twice.
@@ -182,8 +204,8 @@ Proved, for any rules and any address that have been read:
   spelled. Each recipient is under a destination or listed as failed, and never both.
 - A plan's failures are just the recipients that meet a loop or an unknown name, each with those
   that it would meet alone. One is partial exactly when it reaches a destination.
-- An address's own tag is all that follows the longest known name and a `+`, unless that's empty.
-  Which tag reaches a mailbox is only tested.
+- An address's own tag is all that follows the longest known name and a `+`, unless that's empty
+  or the name is retired. Which tag reaches a mailbox is only tested.
 
 Proved for any input at all: nothing in the library panics, and `Address.parse`, `expand`,
 `expand_partial` and `plan_message` always end. These proofs don't cover running out of memory or
@@ -202,6 +224,8 @@ Only tested:
   name is listed once. These are compared with a slow model on random rules.
 - The order of a plan, how a tag is carried and replaced, which route decides it, and that a remote
   address has none. These are compared with the same model, which tries every route.
+- That retired targets change no tag and no order. Random rules are compared with the model, and
+  with the same rules once those targets are struck out.
 - The command, which is also run on chains, loops and lists of 100,000 addresses, and on messages
   with 10,000 recipients, or ten that each lead to 100,000 mailboxes.
 - That a project which adds the library passes its own proofs.
