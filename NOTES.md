@@ -1,10 +1,10 @@
 # Notes
 
 ## Open questions
-1. **What should mail do if it leads only to retired names,** as with `alias sales -> cy`? The ticket
-   says that a retired target gives no line and is no failure, but then this mail would vanish,
-   against rules 6 and 13. So just when an address would give no line at all, it fails, and the
-   retired names that it reaches are shown as unknown. Should it show the address itself instead?
+1. **What should mail do if it leads only to retired names,** as with `alias sales -> cy`? The
+   ticket says that a retired target gives no line and is no failure, but then this mail would
+   vanish, against rules 6 and 13. So just when an address would give no line at all, it fails, and
+   the retired names that it reaches are shown as unknown. Should it show the address itself?
 2. **Should a mailbox get its own mail again once all that it forwards to is retired?** Today it
    doesn't, since its forward doesn't name it. Mail sent straight to it fails as above, but a list
    that also reaches somebody else passes over it with no warning.

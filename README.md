@@ -185,7 +185,8 @@ Proved, for any rules and any address that have been read:
   that were read from them. The order that rules came in doesn't change which one an address meets,
   or where that one sends it.
 - All five cases apply in the order above. An address is remote exactly when its domain isn't
-  hosted, and a catchall never takes mail meant for a known name, retired or not, tagged or not.
+  hosted, and a catchall never takes mail meant for a known name, retired or not, with any tag
+  or none.
 - The destinations and unknown names are exactly those that the rules lead to, and no destination
   appears twice. The retired names that mail reaches count as unknown exactly when it meets no
   destination, loop or other unknown name.
