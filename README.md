@@ -149,7 +149,8 @@ The lists that name her needn't change.
   `ann+shop+sale`, while Ann gets the rest of her mail. A mailbox `cy+work` still gets its own.
 
 **Check the forwards to a name that you retire.** With `forward bob -> cy`, Bob gets nothing, and a
-list that reaches him and somebody else reports no problem.
+list that reaches him and somebody else reports no problem. With `forward ann -> ann+shop, bob`,
+retiring `ann+shop` stops all of Ann's copies, also with no warning.
 
 ## A message's plan
 
@@ -176,48 +177,60 @@ loops and unknown names, even if another recipient has them too.
 
 ## What's proved, and what's tested
 
-Proved, for any rules and any address that have been read:
+The proofs begin once the text has been read. Turning text into an address or a rule is only
+tested, and so is which spellings count as the same name or the same destination.
+
+Proved about the rules:
 
 - Each `add_…` call is accepted exactly when it should be: the domain is hosted, there are targets,
-  a forward has a mailbox, and no other rule is in the way. Then that rule is in force, every
-  earlier one still is, and there's no other. A rule that's refused changes nothing.
-- If a file is accepted, none of its lines was skipped, and the rules in force are exactly those
-  that were read from them. The order that rules came in doesn't change which one an address meets,
-  or where that one sends it.
-- All five cases apply in the order above. An address is remote exactly when its domain isn't
-  hosted, and a catchall never takes mail meant for a known name, retired or not, with any tag
-  or none.
+  a forward has a mailbox, and no other rule is in the way. It then adds that one rule and keeps all
+  the others. A rule that's refused changes nothing.
+- If a file is accepted, every line was read, and the rules in force are exactly those that were
+  found in it. The order of the rules doesn't change which one an address meets, or its targets.
+- The five cases of [which rule applies](#which-rule-applies) are tried in that order. An address is
+  remote exactly when its domain isn't hosted. A catchall never takes mail meant for a known name,
+  retired or not, tagged or not.
+
+Proved about one address:
+
 - The destinations and unknown names are exactly those that the rules lead to, and no destination
-  appears twice. The retired names that mail reaches count as unknown exactly when it meets no
-  destination, loop or other unknown name.
-- Mail sent straight to a retired name reaches nobody, and is unknown, tag and all.
-- Naming a retired address among a rule's targets changes nobody else's delivery: the same
-  destinations are reached. That they get the same tags, in the same order, is only tested.
-- A mailbox that forwards to itself gets local delivery, and is never part of a loop.
-- Each reported loop is a real circle that the mail reaches. Every such circle is reported, or
-  shares a rule with one that is. No rule is reported twice.
-- Mail never vanishes: there's always a destination, a loop or an unknown name. `expand` succeeds
-  exactly when there's no loop and no unknown name, and otherwise its failure holds all that
-  `expand_partial` returns.
-- A message reaches exactly the destinations that its recipients would reach one by one, each once.
-  Those depend on the rules alone, so a carried tag never changes who gets it.
-- A recipient is listed under a destination exactly when it leads there, once, and as it was first
-  spelled. Each recipient is under a destination or listed as failed, and never both.
-- A plan's failures are just the recipients that meet a loop or an unknown name, each with those
-  that it would meet alone. One is partial exactly when it reaches a destination.
-- An address's own tag is all that follows the longest known name and a `+`, unless that's empty
-  or the name is retired. Which tag reaches a mailbox is only tested.
+  appears twice.
+- Mail never vanishes altogether: there's always a destination, a loop or an unknown name.
+- A route that ends at a retired name isn't reported, unless every route does. Then those names are
+  unknown. So mail sent straight to a retired name reaches nobody, and is unknown, tag and all.
+- A rule that has other targets reaches the same destinations with or without its retired ones. A
+  mailbox that forwards only to retired names gets nothing.
+- A mailbox that forwards to itself keeps a copy, and is never part of a loop. Forwarding `ann` to
+  `ann+shop` counts only if `ann+shop` isn't itself a mailbox, an alias or retired.
+- Each reported loop is a real one: a circle that the mail reaches, on which nobody keeps a copy.
+  Every real loop is reported, or shares a rule with one that is. No rule is reported twice.
+- `expand` succeeds exactly when there's no loop and no unknown name. Otherwise its failure holds
+  all that `expand_partial` returns.
+- An address's own tag is all that follows the longest known name and a `+`. It has none if that's
+  empty or the name is retired. Which tag reaches a mailbox is only tested.
+
+Proved about a message:
+
+- It reaches exactly the destinations that its recipients would reach one by one, each once. A tag
+  that's carried along never changes who gets it.
+- A recipient is listed under a destination exactly when it leads there. It's listed once, as it was
+  first spelled.
+- The failures are just the recipients that meet a loop or an unknown name, each with the ones that
+  it would meet alone. A failure is `partial` if it reaches a destination, and `failed` if not.
+- Each recipient is either under a destination or `failed`, and never both. A `partial` one is under
+  its destinations and among the failures.
 
 Proved for any input at all: nothing in the library panics, and `Address.parse`, `expand`,
-`expand_partial` and `plan_message` always end. These proofs don't cover running out of memory or
-say how long a call takes, and they trust the claims of Stet's own libraries. `stet add` still
-mentions 2 loops that may not terminate, since it doesn't read claims. Those are the two that are
-proved to end, so your own program can say `must not panic` and `must terminate`.
+`expand_partial` and `plan_message` always end. So your own program can say `must not panic` and
+`must terminate`. `stet add` mentions 2 loops that may not terminate, but both are proved to end.
+
+No proof covers running out of memory or says how long a call takes, and all of them trust the
+claims of Stet's own libraries.
 
 Only tested:
 
 - Which text is an address, which spellings count as the same, and that a printed name reads back
-  as itself. The proofs begin from the names that were read.
+  as itself.
 - Where a line of the rules file ends, reading it as a rule or a comment, and that a good file is
   accepted in any order.
 - Which reason and line number a refusal gives.
