@@ -62,3 +62,69 @@ hurt a user. Names are at a hosted domain unless another is shown.
 8. **A bare `postmaster` and a quoted `"ann"@x.test` are refused,** though a sender may use them.
 9. **A rules file that's cut short can be accepted** (not documented). A last target that's cut to
    `ann@x.te` is relayed there, and an empty file makes every address remote, with exit code 0.
+
+## 2027-01-06, a second review, at ec8c017
+
+One bug: a sender can make a plan drop a remote address that the rules lead to. The code is the same
+as in the review above, so its bug and its gaps are still open.
+
+### What was tried
+This review looked where the first didn't. All was right, except as listed below.
+- Recipients chosen to interfere with another recipient's deliveries.
+- The library in a project that adds it: 200,000 rounds of adding rules, with refusals and expansions
+  in between (under 5 s), changing a copy of the rules, 50,000 plans that outlive their rules and
+  addresses, and 64 tasks that plan with the same rules.
+- 23,958 spellings of 2,816 hosted IPv6 addresses, international labels of over 63 bytes in UTF-8,
+  domains that are only partly in `xn--` form, and invisible characters in a domain.
+- Arguments with control characters or bad UTF-8, and rules written as in other formats: continued
+  lines, `*@domain`, semicolons, `//`, Unicode spaces and a byte order mark in the middle.
+- Dense rules: 700 aliases, or kept copies, that each name all 700, a ladder with 2^50,000 routes,
+  100,000 separate loops, a circle of 100,000 catchalls, 131,072 spellings of one remote address, and
+  50,000 targets full of plus signs or accents. One recipient took at most 1.1 s on each, and 100
+  recipients took 12 s on the kept copies.
+
+### Bugs
+**1. A sender can stop a forward's or a list's copy to a remote address, with no warning.** The
+rules are:
+
+    domain  x.test
+    mailbox ann@x.test
+    forward ann@x.test -> ann@x.test, boss@far.test
+
+- **Input:** `--message rules boſs@far.test ann@x.test`. The first recipient has a long s, U+017F.
+- **Right answer:** a plan with `remote boss@far.test` for `ann@x.test`, as `ann@x.test` alone gives.
+  NOTES.md's rules 1 and 11 say that everyone the rules lead to gets the message, and that a message
+  reaches what its recipients would reach one by one.
+- **What it did:** it printed this, with exit code 0. Nothing goes to `boss@far.test`.
+
+      remote boſs@far.test
+        for boſs@far.test
+        for ann@x.test
+      mailbox ann@x.test
+        for ann@x.test
+
+So a sender can reach Ann while keeping the message from her boss, an archive or one member of a
+list. `plan_message` does the same, and a Kelvin sign, U+212A, does it for the `k` of `kim@far.test`.
+
+README.md warns that remote addresses which differ only in case get one copy, and Unicode does fold
+`ſ` to `s`. But that warning is about a server that tells `Bob` from `bob`. Here the administrator's
+ASCII address is replaced by one that isn't ASCII. It can't be sent at all to a server without
+SMTPUTF8, and a server that ignores only ASCII case takes it for another name.
+
+### For the owner to decide
+Each was seen. They're numbered on from the first review's.
+
+10. **The sender's spelling of a remote address beats the administrator's.** With
+    `forward ann -> sam@far.test`, a message to `SAM@far.test` and `ann` goes only to `SAM@far.test`.
+    A given case asks for that, but it lets a stranger cause gap 5. Likewise `sam@bücher.test`
+    replaces a target that was written `sam@xn--bcher-kva.test`.
+11. **Tags let a stranger make a plan very large.** Each tag on a list's name is another recipient.
+    With 10,000 mailboxes on the list and tags of about 230 bytes, the command took 770 MB for 100
+    recipients, and 7.5 GB and 14 s for 1,000. README.md doesn't tell a server to limit recipients.
+12. **A catchall hides a misspelled kept copy.** With `forward ann -> anm, home@far.test` and
+    `catchall -> bob`, Bob gets all of Ann's mail and her mailbox gets none, with exit code 0. That's
+    the documented order, but nothing warns of a target that only a catchall takes.
+13. **`alias *@x.test -> ann` is accepted, and isn't a catchall** as it is in some other formats. `*`
+    is an ordinary name, so other names stay unknown.
+14. **A joiner is refused before the `@` too.** Ann's address isn't an address if her tag is a Persian
+    word spelled with U+200C, or an emoji with U+200D. NOTES.md names only the zero-width space.
