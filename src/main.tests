@@ -438,3 +438,50 @@ test "a list that has only retired names left exits with 1" with scenarios {
   expect_output(file, "rules sales@x.test", 1, "sales@x.test\n  unknown cy@x.test")
   expect_plan(file, ["sales@x.test"], 1, "failed sales@x.test\n  unknown cy@x.test")
 }
+
+test "a sender's spelling doesn't replace a forward's remote target" with scenarios {
+  file = """
+    domain x.test
+    mailbox ann@x.test
+    mailbox bob@x.test
+    forward ann@x.test -> ann@x.test, boss@far.test
+    """
+  plan = """
+    remote boss@far.test
+      for bo\u{17f}s@far.test
+      for ann@x.test
+    mailbox ann@x.test
+      for ann@x.test
+    """
+  expect_plan(file, ["bo\u{17f}s@far.test", "ann@x.test"], 0, plan)
+}
+
+test "the first recipient that comes through a rule spells a remote address" with scenarios {
+  file = """
+    domain x.test
+    mailbox ann@x.test
+    mailbox bob@x.test
+    alias team@x.test -> sam@far.test
+    forward ann@x.test -> sam@xn--bcher-kva.test, Sam@far.test
+    """
+  plan = """
+    remote Sam@far.test
+      for SAM@far.test
+      for ann@x.test
+      for team@x.test
+    remote sam@xn--bcher-kva.test
+      for sam@bücher.test
+      for ann@x.test
+    remote DEE@far.test
+      for DEE@far.test
+    """
+  expect_plan(
+    file,
+    [
+      "SAM@far.test", "sam@bücher.test", "DEE@far.test", "dee@far.test", "ann@x.test",
+      "team@x.test",
+    ],
+    0,
+    plan,
+  )
+}
