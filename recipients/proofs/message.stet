@@ -86,6 +86,23 @@ pub proof fn no_recipient_is_forgotten(rules: Rules, recipients: [Address], reci
   }
 }
 
+// A sender can't change a remote address that the rules send to into a spelling that isn't in them,
+// whatever other recipients the message has.
+pub proof fn a_sender_cannot_respell_a_target(
+  rules: Rules,
+  recipients: [Address],
+  recipient: Address,
+  delivery: Delivery,
+  address: Address,
+) {
+  require fits_in_memory(rules, recipients)
+  require recipients.has(recipient), plan_message(rules, recipients).deliveries.has(delivery)
+  require delivery.destination == :remote(address), leads_to(rules, recipient, address.name)
+  require rules.has(:domain(recipient.name.domain))
+
+  claim any step: Step { rules.targets_of(step).has(address) }
+}
+
 // Whether these calls return, which only running out of memory can stop. The plainer `returns _`
 // makes `stet add` warn each of our users that its meaning has changed.
 spec fn fits_in_memory(rules: Rules, recipients: [Address]) -> Bool {
