@@ -28,6 +28,7 @@
 13. No recipient is forgotten: each is under a destination or listed as failed, never both.
 14. Everyone else on a list gets the message, with the same tag, just as if the list didn't name a
     retired address.
+15. A sender can't change a remote address that my rules send to into a spelling that I never wrote.
 
 ## Other rules that a user would notice
 - A tag isn't part of a mailbox destination, so `ann+a` and `ann+b` are one delivery. Only a
@@ -56,7 +57,8 @@
   people, so a catchall takes that mail. Likewise `ΟΔΌΣ.example` isn't `οδός.example`, as in DNS.
 - A zero-width space is refused, but an invisible mark or letter, such as U+FE0F, is accepted and
   makes a different name. `ann` with one isn't `ann`, so a catchall takes it.
-- `Bob@far.example` and `bob@far.example` are one destination, with the spelling that's met first.
+- `Bob@far.example` and `bob@far.example` are one destination, with the spelling that's met first in
+  a rule. The sender's own is used only if the message reaches it through no rule.
 - Addresses may be international. It doesn't matter how an accent was typed, or whether a domain is
   in its `xn--` form. A domain that has no such form is refused.
 - A domain may be an IP address in brackets: four numbers with no leading zeros, or `IPv6:` and an

@@ -132,7 +132,8 @@ Two of these rules can cost someone mail:
 - **A forward that returns only through an alias keeps no copy.** With `forward ann -> team` and
   `alias team -> ann, bob`, Ann gets nothing, and a loop is reported. Name her in her own forward.
 - **Remote addresses that differ only in case get one copy,** with no warning. If the other server
-  tells `Bob@far.example` from `bob@far.example`, only the one that's listed first gets the mail.
+  tells `Bob@far.example` from `bob@far.example`, only one gets the mail: the first that a rule
+  sends to, or else the first that the sender gave.
 
 ## Retired names
 
@@ -158,8 +159,9 @@ retiring `ann+shop` stops all of Ann's copies, also with no warning.
 `ann+a` and `ann+b` are two.
 
 **Deliveries** list each destination once: the first recipient's, then the second's that are new,
-and so on. A remote address keeps the spelling that's listed first. Under each is every recipient
-that leads to it, in the order given.
+and so on. Under each is every recipient that leads to it, in the order given. A remote address is
+spelled as the first recipient that reaches it through a rule would spell it alone. If none does, it
+keeps the sender's first spelling.
 
 **Tags** are shown under a mailbox, for each recipient whose mail arrives with one.
 
@@ -215,6 +217,8 @@ Proved about a message:
   that's carried along never changes who gets it.
 - A recipient is listed under a destination exactly when it leads there. It's listed once, as it was
   first spelled.
+- If a recipient at a hosted domain leads to a remote address, the plan spells that address as one of
+  the rules' targets does, whatever other recipients the sender adds.
 - The failures are just the recipients that meet a loop or an unknown name, each with the ones that
   it would meet alone. A failure is `partial` if it reaches a destination, and `failed` if not.
 - Each recipient is either under a destination or `failed`, and never both. A `partial` one is under

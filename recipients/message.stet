@@ -28,7 +28,7 @@ pub fn plan_message(rules: Rules, recipients: [Address]) -> Plan {
     }
   }
 
-  claim every delivery in result.deliveries { is_spelled_by_first(rules, delivery) }
+  claim every delivery in result.deliveries { is_spelled_right(rules, delivery) }
 
   // Under it are just the recipients that lead there, in the order given.
   claim every delivery in result.deliveries {
@@ -93,7 +93,7 @@ fn without_repeats(recipients: [Address]) -> List<Address> {
   kept
 }
 
-// Lists a recipient under each of its destinations. One that's already there keeps its spelling.
+// Lists a recipient under each of its destinations.
 fn add_arrivals(
   edit deliveries: Map<Name, Delivery>,
   recipient: Address,
@@ -126,16 +126,26 @@ fn add_arrival(
   claim recipients_under(deliveries, name)
     == recipients_under(old deliveries, name) + [(old arrival).recipient.value]
   claim deliveries[name].destination
-    == if (old deliveries).get(name) is some(before) { before.destination } else { destination }
+    == if keeps_spelling(old deliveries, name, (old arrival).recipient.value) {
+      (old deliveries)[name].destination
+    } else {
+      destination
+    }
+
   claim every other: Name {
     other == name or deliveries.get(other) == (old deliveries).get(other)
   }
 
-  edit delivery = deliveries.get_or_insert_by(destination.name(), () => {
-    Delivery { destination, arrivals: [] }
-  })
-
+  key = destination.name()
+  edit delivery = deliveries.get_or_insert_by(key, () => Delivery { destination, arrivals: [] })
+  if respells(arrival.recipient, key, delivery.arrivals) { delivery.destination = destination }
   delivery.arrivals.push(arrival)
+}
+
+// Whether `recipient` is the first to reach `name` from another address. Its spelling then replaces
+// the sender's own, which another server may take for somebody else.
+fn respells(recipient: Address, name: Name, earlier: [Arrival]) -> Bool {
+  earlier.all(arrival => arrival.recipient.name == name) and recipient.name != name
 }
 
 fn tag_at(steps: Reached, destination: Destination) -> Text? {
@@ -174,10 +184,26 @@ spec fn recipients_of(delivery: Delivery) -> [Address] {
   delivery.arrivals.map(arrival => arrival.recipient.value)
 }
 
-// Whether a delivery has a recipient, and its destination is as the first of those reaches it.
-spec fn is_spelled_by_first(rules: Rules, delivery: Delivery) -> Bool {
-  recipients_of(delivery).size > 0
-    and expand_partial(rules, recipients_of(delivery)[0]).destinations.has(delivery.destination)
+// Whether a delivery has a recipient, and its destination is as its speller would reach it alone.
+spec fn is_spelled_right(rules: Rules, delivery: Delivery) -> Bool {
+  recipients_of(delivery).size > 0 and reaches(rules, speller_of(delivery), delivery.destination)
+}
+
+// Whether mail for this recipient alone would reach this destination, in this very spelling.
+spec fn reaches(rules: Rules, recipient: Address, destination: Destination) -> Bool {
+  opaque
+  expand_partial(rules, recipient).destinations.has(destination)
+}
+
+// The first recipient that isn't the destination itself, or else the first. Only a rule can lead
+// such a one to a remote address.
+spec fn speller_of(delivery: Delivery) -> Address {
+  opaque
+
+  require recipients_of(delivery).size > 0
+
+  listed = recipients_of(delivery)
+  listed.first_where(recipient => recipient.name != delivery.destination.name()) else listed[0]
 }
 
 // Whether a failure says what its recipient would meet alone.

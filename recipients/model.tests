@@ -199,11 +199,18 @@ fn Model.arrival(self, recipient: Str, destination: Str) -> Text {
   if tag == "" { "for {recipient}" } else { "for {recipient} tag {tag}" }
 }
 
+// A destination as the first recipient that reaches it through a rule would spell it alone.
+fn Model.spelled(self, given: [Text], destination: Str) -> Text {
+  through_rules = given.filter(recipient => not @first_step(recipient).starts_with("remote"))
+  ends = through_rules.flat_map(recipient => @destinations(recipient))
+  ends.first_where(end => end.equals_no_case_ascii(destination)) else "{destination}"
+}
+
 // Each of a message's destinations, followed by the recipients that lead to it.
 fn Model.deliveries(self, given: [Text]) -> List<Text> {
   var lines = List<Text>()
   for destination in first_spellings(given.flat_map(recipient => @destinations(recipient))) {
-    lines.push(destination)
+    lines.push(@spelled(given, destination))
     for recipient in first_spellings(given) {
       if @destinations(recipient).any(end => end.equals_no_case_ascii(destination)) {
         lines.push(@arrival(recipient, destination))

@@ -179,13 +179,13 @@ test "recipients that are the same address count as the first" {
     ]
 }
 
-test "a remote address keeps the spelling that's listed first" {
+test "a remote address keeps a rule's spelling, wherever the sender's own stands" {
   var rules = office()
   alias(edit rules, "team", "Dee@far.example")
   expect planned(rules, "team DEE@far.example")
     == ["remote Dee@far.example for team, DEE@far.example"]
   expect planned(rules, "DEE@far.example team")
-    == ["remote DEE@far.example for DEE@far.example, team"]
+    == ["remote Dee@far.example for DEE@far.example, team"]
 }
 
 test "each recipient that fails has all of its own problems, and stops nobody else" {

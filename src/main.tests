@@ -56,7 +56,7 @@ test "a loop or an unknown name exits with 1, after all the addresses" with scen
 test "a message's destinations are listed once, each with its recipients" with scenarios {
   with_tool(() => {
     plan = """
-      remote ann@FAR.test
+      remote Ann@far.test
         for ann@FAR.test
         for Ann@x.test
       mailbox ann@x.test

@@ -101,6 +101,34 @@ pub proof fn a_sender_cannot_respell_a_target(
   require rules.has(:domain(recipient.name.domain))
 
   claim any step: Step { rules.targets_of(step).has(address) }
+
+  a_recipient_is_listed_where_it_leads(rules, recipients, recipient, delivery)
+  speller = speller_of(delivery)
+  prove recipients_of(delivery).has(speller)
+  prove without_repeats(recipients).has(speller) and recipients.has(speller)
+  prove reaches(rules, speller, :remote(address))
+  a_remote_destination_is_a_target(rules, speller, address)
+  if speller == address {
+    prove every listed in recipients_of(delivery) { listed.name == address.name }
+    prove recipient.name == address.name
+  }
+}
+
+// A remote destination is a rule's target, unless it's the recipient itself.
+proof fn a_remote_destination_is_a_target(rules: Rules, recipient: Address, address: Address) {
+  require can_expand(rules, recipient), reaches(rules, recipient, :remote(address))
+
+  claim rules.lookup(recipient) == :remote(address)
+    or any step: Step { rules.targets_of(step).has(address) }
+
+  prove expand_partial(rules, recipient).destinations.has(:remote(address))
+
+  steps = reached_steps(rules, recipient).keys()
+  prove steps.has(:remote(address))
+  if steps.first_where(step => rules.next_steps(step).has(:remote(address))) is some(step)
+      and rules.next_steps(step).find(:remote(address)) is some(i) {
+    prove rules.targets_of(step)[i] == address
+  }
 }
 
 // Whether these calls return, which only running out of memory can stop. The plainer `returns _`
@@ -182,6 +210,10 @@ spec fn recipients_under(deliveries: Map<Name, Delivery>, name: Name) -> [Addres
   if deliveries.get(name) is some(delivery) { recipients_of(delivery) } else { [] }
 }
 
+spec fn keeps_spelling(deliveries: Map<Name, Delivery>, name: Name, recipient: Address) -> Bool {
+  deliveries.has(name) and not respells(recipient, name, deliveries[name].arrivals)
+}
+
 // Whether `after` is `before` with a recipient added last under each of `destinations`.
 spec fn adds_recipient(
   before: Map<Name, Delivery>,
@@ -193,7 +225,7 @@ spec fn adds_recipient(
     if any found in destinations { found.name() == name } {
       after.has(name)
         and recipients_under(after, name) == recipients_under(before, name) + [recipient]
-        and if before.has(name) {
+        and if keeps_spelling(before, name, recipient) {
           after[name].destination == before[name].destination
         } else {
           after[name].destination.name() == name and destinations.has(after[name].destination)
@@ -207,7 +239,7 @@ spec fn adds_recipient(
 // Whether `deliveries` are right for the recipients that are done.
 spec fn are_deliveries_of(rules: Rules, done: [Address], deliveries: Map<Name, Delivery>) -> Bool {
   (every name, delivery in deliveries {
-    delivery.destination.name() == name and is_spelled_by_first(rules, delivery)
+    delivery.destination.name() == name and is_spelled_right(rules, delivery)
   })
     and every name: Name {
       recipients_under(deliveries, name)
@@ -233,18 +265,29 @@ proof fn one_more_recipient(
   claim are_deliveries_of(rules, counted[..at + 1], after)
 
   prove every name, delivery in after {
-    delivery.destination.name() == name and is_spelled_by_first(rules, delivery)
+    delivery.destination.name() == name and is_spelled_right(rules, delivery)
   } by {
     prove if not leads_to(rules, counted[at], name) { before.get(name) == delivery }
     prove if leads_to(rules, counted[at], name) {
       recipients_of(delivery) == recipients_under(before, name) + [counted[at]]
     }
 
-    prove if before.has(name) {
-      is_spelled_by_first(rules, before[name])
-        and recipients_of(delivery)[0] == recipients_of(before[name])[0]
+    if before.has(name) and leads_to(rules, counted[at], name) {
+      one_more_arrival(before[name], delivery, counted[at])
     }
   }
+}
+
+proof fn one_more_arrival(before: Delivery, after: Delivery, recipient: Address) {
+  require recipients_of(after) == recipients_of(before) + [recipient]
+  require before.arrivals.size > 0, after.destination.name() == before.destination.name()
+
+  claim speller_of(after)
+    == if respells(recipient, before.destination.name(), before.arrivals) {
+      recipient
+    } else {
+      speller_of(before)
+    }
 }
 
 proof fn no_destination_is_missed(
