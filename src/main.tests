@@ -485,3 +485,58 @@ test "the first recipient that comes through a rule spells a remote address" wit
     plan,
   )
 }
+
+test "a mailbox that forwards only to retired names gets its own mail" with scenarios {
+  file = """
+    domain x.test
+    mailbox ann@x.test
+    mailbox bob@x.test
+    mailbox dee@x.test
+    forward bob@x.test -> cy@x.test, Cy+old@x.test
+    forward dee@x.test -> cy@x.test, ann@x.test
+    alias team@x.test -> bob@x.test, ann@x.test
+    retired cy@x.test
+    """
+  plan = """
+    mailbox bob@x.test
+      for team+news@x.test tag news
+      for bob+bills@x.test tag bills
+    mailbox ann@x.test
+      for team+news@x.test tag news
+      for dee@x.test
+    """
+  expect_plan(file, ["team+news@x.test", "bob+bills@x.test", "dee@x.test"], 0, plan)
+}
+
+test "a catchall with only retired targets takes nothing, but an alias stays" with scenarios {
+  file = """
+    domain x.test
+    mailbox ann@x.test
+    mailbox bob@x.test
+    retired cy@x.test
+    catchall x.test -> cy@x.test
+    alias team@x.test -> ann@x.test, bbo@x.test
+    alias sales@x.test -> cy@x.test
+    alias all@x.test -> sales@x.test, ann@x.test
+    forward bob@x.test -> sales@x.test
+    """
+  output = """
+    team@x.test
+      mailbox ann@x.test
+      unknown bbo@x.test
+    Nobody+shop@x.test
+      unknown nobody+shop@x.test
+    sales@x.test
+      unknown cy@x.test
+    all@x.test
+      mailbox ann@x.test
+    bob@x.test
+      unknown cy@x.test
+    """
+  expect_output(
+    file,
+    "rules team@x.test Nobody+shop@x.test sales@x.test all@x.test bob@x.test",
+    1,
+    output,
+  )
+}
