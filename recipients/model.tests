@@ -275,3 +275,23 @@ test "everyone else gets the message, with the same tag, as if no list named a r
       == tidy_plan.failures.map(failure => (failure.recipient, failure.is_partial, failure.loops))
   }
 }
+
+// The same rules, without each forward and catchall whose targets are all retired.
+fn Model.in_force(self) -> Model {
+  var lines = @lines
+  lines.retain((head, targets) => {
+    may_lapse = head.starts_with("forward") or head.starts_with("catchall")
+    not may_lapse or targets.any(target => not @first_step(target).starts_with("retired"))
+  })
+
+  Model { lines }
+}
+
+test "a forward or catchall with only retired targets is as if its line weren't there" {
+  given = addresses.map(text => address_of(text))
+  for seed in 0..1000 {
+    model = random_model(u64(seed), may_retire: true)
+    expect plan_message(rules_file.parse(model.file(0)), given)
+      == plan_message(rules_file.parse(model.in_force().file(0)), given)
+  }
+}

@@ -40,6 +40,32 @@ pub proof fn a_retired_name_is_never_caught(rules: Rules, retired: Name, address
   }
 }
 
+// A mailbox that forwards only to retired names gets its own mail.
+pub proof fn a_forward_to_retired_names_costs_no_mail(
+  rules: Rules,
+  name: Name,
+  targets: List<Address>,
+  address: Address,
+) {
+  require rules.has(:forward(name, targets)), rules.is_best_match(address.name, name)
+  require every target in targets { rules.is_retired(target.name) }
+
+  claim rules.lookup(address) == :mailbox(name)
+}
+
+// A catchall that sends only to retired names hides no unknown name.
+pub proof fn a_catchall_to_retired_names_takes_no_mail(
+  rules: Rules,
+  targets: List<Address>,
+  address: Address,
+) {
+  require rules.has(:catchall(address.name.domain, targets))
+  require every target in targets { rules.is_retired(target.name) }
+  require every known, _ in rules.names { not is_meant_for(address.name, known) }
+
+  claim rules.lookup(address) == :unknown(address.name)
+}
+
 // An address's own tag is all that follows the longest known name and a plus sign. It has none if
 // that's empty, or if it's meant for a retired name or for no known name.
 pub proof fn a_tag_follows_the_known_name(rules: Rules, address: Address, known: Name) {
