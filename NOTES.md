@@ -1,13 +1,7 @@
 # Notes
 
 ## Open questions
-1. **What should mail do if it leads only to retired names,** as with `alias sales -> cy`? The
-   ticket says that a retired target gives no line and is no failure, but then this mail would
-   vanish, against rules 6 and 13. So just when an address would give no line at all, it fails, and
-   the retired names that it reaches are shown as unknown. Should it show the address itself?
-2. **Should a mailbox get its own mail again once all that it forwards to is retired?** Today it
-   doesn't, since its forward doesn't name it. Mail sent straight to it fails as above, but a list
-   that also reaches somebody else passes over it with no warning.
+None.
 
 ## Rules that must always hold
 1. Everyone that my rules lead to gets the message, and nobody else does.
@@ -29,6 +23,7 @@
 14. Everyone else on a list gets the message, with the same tag, just as if the list didn't name a
     retired address.
 15. A sender can't change a remote address that my rules send to into a spelling that I never wrote.
+16. A mailbox that forwards only to retired names gets its own mail.
 
 ## Other rules that a user would notice
 - A tag isn't part of a mailbox destination, so `ann+a` and `ann+b` are one delivery. Only a
@@ -43,6 +38,8 @@
 - A retired name can't be a mailbox or an alias, or have a forward.
 - Mail sent straight to a retired name is unknown, tag and all. An alias, a forward or a catchall
   passes over one, with no line and no failure, unless the address would then give no line at all.
+- A forward or catchall whose targets are all retired acts as if its line weren't there, but it's
+  still a rule when others are added, so a second one is refused.
 - Retiring `ann+shop` stops that address, and not the tag: `team+shop` still reaches Ann tagged
   `shop`. But `forward ann -> ann+shop` then names the retired address, and so keeps no copy.
 - An alias that names itself is a loop, and so is a catchall that sends to a name that only it takes.

@@ -143,15 +143,21 @@ The lists that name her needn't change.
 - Mail sent straight to her is **unknown**, even where there's a catchall. It's shown tag and all,
   as in `unknown cy+news@example.com`, and a plan lists that recipient as `failed`.
 - An alias, forward or catchall **passes over** her. That target gives no line and is no failure.
-- **Mail that leads only to retired names fails,** since it would otherwise vanish. With
-  `alias sales -> cy`, mail for `sales` gives `unknown cy@example.com`. That's only for an address
-  that would give no other line.
+- A forward or catchall whose targets are all retired has **lapsed**, and acts as if its line weren't
+  there. With `forward bob -> cy`, Bob gets his own mail. With `catchall -> cy`, a name that nobody
+  has is unknown.
+- An alias never lapses. **Mail that leads only to retired names fails,** since it would otherwise
+  vanish. With `alias sales -> cy`, mail for `sales` gives `unknown cy@example.com`. That's only for
+  an address that would give no other line.
 - The longest name wins, as usual. `retired ann+shop@example.com` stops `ann+shop` and
   `ann+shop+sale`, while Ann gets the rest of her mail. A mailbox `cy+work` still gets its own.
 
-**Check the forwards to a name that you retire.** With `forward bob -> cy`, Bob gets nothing, and a
-list that reaches him and somebody else reports no problem. With `forward ann -> ann+shop, bob`,
-retiring `ann+shop` stops all of Ann's copies, also with no warning.
+**A forward or catchall to an alias still applies, even if all of the alias's targets are retired.**
+With `forward bob -> sales` and `alias sales -> cy`, Bob gets nothing, and a list that reaches him and
+somebody else reports no problem. `catchall -> sales` hides a misspelled name on a list in the same
+way. So when you retire an alias's last target, retire the alias too.
+
+With `forward ann -> ann+shop, bob`, retiring `ann+shop` stops all of Ann's copies, with no warning.
 
 ## A message's plan
 
@@ -192,6 +198,8 @@ Proved about the rules:
 - The five cases of [which rule applies](#which-rule-applies) are tried in that order. An address is
   remote exactly when its domain isn't hosted. A catchall never takes mail meant for a known name,
   retired or not, tagged or not.
+- A mailbox that forwards only to retired names gets its own mail, and a catchall that sends only to
+  retired names takes none. No other rule lapses.
 
 Proved about one address:
 
@@ -200,8 +208,7 @@ Proved about one address:
 - Mail never vanishes altogether: there's always a destination, a loop or an unknown name.
 - A route that ends at a retired name isn't reported, unless every route does. Then those names are
   unknown. So mail sent straight to a retired name reaches nobody, and is unknown, tag and all.
-- A rule that has other targets reaches the same destinations with or without its retired ones. A
-  mailbox that forwards only to retired names gets nothing.
+- A rule that has other targets reaches the same destinations with or without its retired ones.
 - A mailbox that forwards to itself keeps a copy, and is never part of a loop. Forwarding `ann` to
   `ann+shop` counts only if `ann+shop` isn't itself a mailbox, an alias or retired.
 - Each reported loop is a real one: a circle that the mail reaches, on which nobody keeps a copy.
@@ -243,7 +250,7 @@ Only tested:
 - The order of a plan, how a tag is carried and replaced, which route decides it, and that a remote
   address has none. These are compared with the same model, which tries every route.
 - That retired targets change no tag and no order. Random rules are compared with the model, and
-  with the same rules once those targets are struck out.
+  with the same rules once those targets, or the rules that have lapsed, are struck out.
 - The command, which is also run on chains, loops and lists of 100,000 addresses, and on messages
   with 10,000 recipients, or ten that each lead to 100,000 mailboxes.
 - That a project which adds the library passes its own proofs.

@@ -121,9 +121,10 @@ fn Model.ends_in_order(self, first: Str) -> List<Text> {
   ends.map(end => end.replace("retired", "unknown"))
 }
 
-fn check(model: Model, seed: u64, start: Str) {
+fn check(written: Model, seed: u64, start: Str) {
+  model = written.in_force()
   address = Address.parse(start) else panic("a test's address is valid")
-  expansion = expand_partial(rules_file.parse(model.file(seed)), address)
+  expansion = expand_partial(rules_file.parse(written.file(seed)), address)
   first = model.first_step(start)
   reached = model.beyond(first, _ => true).union(Set.of([first])).keys()
 
@@ -222,8 +223,9 @@ fn Model.deliveries(self, given: [Text]) -> List<Text> {
 }
 
 fn check_message(seed: u64, may_retire: Bool) {
-  model = random_model(seed, may_retire)
-  rules = rules_file.parse(model.file(seed))
+  written = random_model(seed, may_retire)
+  model = written.in_force()
+  rules = rules_file.parse(written.file(seed))
   var rng = random.new(~seed)
   given = List.filled_by(rng.below(12), _ => addresses[rng.below(addresses.size)])
   plan = plan_message(rules, given.map(text => address_of(text)))

@@ -120,13 +120,7 @@ pub fn expand_partial(rules: Rules, address: Address) -> Expansion {
     if step is :mailbox(name) { expansion.destinations.has(:mailbox(name)) }
   }
 
-  prove every step in reached {
-    if step is :forward(name) and rules.keeps_copy(step) { reached.has(:mailbox(name)) }
-  } by {
-    prove if step is :forward(name) and rules.keeps_copy(step) {
-      rules.next_steps(step).has(:mailbox(name))
-    }
-  }
+  proof kept_copies_are_reached(rules, reached_steps(rules, address))
 
   expansion
 }
@@ -168,12 +162,12 @@ fn reached_steps(rules: Rules, address: Address) -> Reached {
   claim terminates
 
   first = rules.lookup(address)
-  var steps = Reached(), done = 0
+  var steps = Reached(), lapsed = Set<Step>(), done = 0
   steps[first] = rule_set.own_tag(address, first)
   spec var rules_left = rules.rule_steps()
   while done < steps.size {
     invariant 0 <= done <= steps.size and steps.has(first)
-    invariant every step, _ in steps { rules.can_occur(step) }
+    invariant are_sorted_out(rules, steps, lapsed)
     invariant every at in 0..done {
       every next in rules.next_steps(steps.keys()[at]) { steps.has(next) }
     }
@@ -197,7 +191,7 @@ fn reached_steps(rules: Rules, address: Address) -> Reached {
     spec rules_left = rules_left.filter(step => step != current)
     prove rules_left.size <= were_left.size
     prove if were_left.has(current) { rules_left.size < were_left.size }
-    add_next_steps(rules, edit steps, done)
+    add_next_steps(rules, edit steps, edit lapsed, done)
     prove every at in 0..before.size { steps.keys()[at] == before[at] }
     prove every at in before.size..steps.size {
       rules.next_steps(steps.keys()[done]).has(steps.keys()[at])
@@ -211,24 +205,53 @@ fn reached_steps(rules: Rules, address: Address) -> Reached {
 }
 
 // Adds the new steps that the one at `at` sends mail to. A target's own tag replaces the one
-// carried.
-fn add_next_steps(rules: Rules, edit steps: Reached, at: Size) {
+// carried. Each rule that's met ends up in `steps` or in `lapsed`, so that it's examined only once.
+fn add_next_steps(rules: Rules, edit steps: Reached, edit lapsed: Set<Step>, at: Size) {
   from rules
   require at < steps.size
 
   spec before = (old steps).keys()
   spec nexts = rules.next_steps(before[at])
+  spec were_sorted_out = are_sorted_out(rules, old steps, old lapsed)
 
   claim before.size <= steps.size <= before.size + nexts.size
   claim every i, step in before { steps.keys()[i] == step }
-  claim every i in before.size..steps.size { nexts.has(steps.keys()[i]) }
-  claim every step: Step {
-    steps.has(step) == ((old steps).has(step) or nexts.has(step))
+  claim if were_sorted_out { are_sorted_out(rules, steps, lapsed) }
+  claim if were_sorted_out {
+    every i in before.size..steps.size { nexts.has(steps.keys()[i]) }
+  }
+
+  claim if were_sorted_out {
+    every step: Step {
+      steps.has(step) == ((old steps).has(step) or nexts.has(step))
+    }
   }
 
   carried: Str? = steps.value_at(at)
   targets = rules.targets_of(steps.key_at(at))
-  for i, next in rules.next_steps(steps.key_at(at)) {
+  for i, written in take rules.written_steps(steps.key_at(at)) {
+    invariant before.size <= steps.size <= before.size + i
+    invariant every j, step in before { steps.keys()[j] == step }
+    invariant if were_sorted_out { are_sorted_out(rules, steps, lapsed) }
+    invariant if were_sorted_out {
+      every j in before.size..steps.size { nexts.has(steps.keys()[j]) }
+    }
+
+    invariant if were_sorted_out {
+      every step: Step {
+        steps.has(step) == ((old steps).has(step) or nexts[..i].has(step))
+      }
+    }
+
+    var next = written
+    if next is :forward(_) | :catchall(_) {
+      if steps.has(next) { continue }
+      if lapsed.has(next) or rules.has_lapsed(next) {
+        lapsed.add(next)
+        next = rule_set.next_match(targets[i], next)
+      }
+    }
+
     _ = steps.get_or_insert(next, rule_set.own_tag(targets[i], next) else carried)
   }
 }
@@ -272,14 +295,12 @@ fn retired_among(steps: [Step]) -> List<Name> {
 }
 
 fn loops_among(rules: Rules, steps: Reached) -> List<Loop> {
-  spec has_every_next = every step, _ in steps {
-    every next in rules.next_steps(step) { steps.has(next) }
-  }
+  spec is_whole = is_whole_walk(rules, steps)
 
   claim never panics
-  claim are_loops_of(rules, steps.keys(), result)
+  claim if is_whole { are_loops_of(rules, steps.keys(), result) }
   claim are_loops_apart(result)
-  claim if has_every_next and result.is_empty() and steps.size > 0 {
+  claim if is_whole and result.is_empty() and steps.size > 0 {
     any step, _ in steps { rules.keeps_copy(step) or rules.next_steps(step).is_empty() }
   }
 
@@ -292,7 +313,7 @@ fn loops_among(rules: Rules, steps: Reached) -> List<Loop> {
 
   loops = found.map(circle => Loop { path: circle.map(node => nodes[node]) })
   prove every path: List<Step> {
-    if is_loop(rules, nodes, path) {
+    if is_whole and is_loop(rules, nodes, path) {
       any step in path { is_reported(loops, step) }
     }
   } by {
@@ -307,14 +328,47 @@ fn loops_among(rules: Rules, steps: Reached) -> List<Loop> {
 // Returns the positions in `steps` that a step just passes mail to. A mailbox that keeps a copy has
 // none, so no circle through it counts as a loop.
 fn passing_edges(rules: Rules, steps: Reached, step: Step) -> List<Int> {
+  spec is_whole = is_whole_walk(rules, steps) and steps.has(step)
+  spec nexts = rules.next_steps(step)
+
   claim every node in result { 0 <= node < steps.size }
-  claim every node, next in steps.keys() { result.has(node) == just_passes(rules, step, next) }
-  claim if every next in rules.next_steps(step) { steps.has(next) } {
-    result.is_empty() == (rules.keeps_copy(step) or rules.next_steps(step).is_empty())
+  claim if is_whole {
+    every node, next in steps.keys() { result.has(node) == just_passes(rules, step, next) }
+  }
+
+  claim if is_whole {
+    result.is_empty() == (rules.keeps_copy(step) or nexts.is_empty())
   }
 
   if rules.keeps_copy(step) { return [] }
-  rules.next_steps(step).filter_map(next => steps.position(next))
+  var edges = List<Int>()
+  for i, written in rules.written_steps(step) {
+    invariant every node in edges { 0 <= node < steps.size }
+    invariant if is_whole {
+      edges.size == i and every j, node in edges { steps.keys()[node] == nexts[j] }
+    }
+
+    // A step that wasn't reached is a rule that has lapsed.
+    position = steps.position(written)
+      else steps.position(rule_set.next_match(rules.targets_of(step)[i], written))
+    prove if is_whole { steps.has(nexts[i]) and position == steps.position(nexts[i]) }
+    if position is some(node) { edges.push(node) }
+  }
+
+  edges
+}
+
+// Whether no rule in `steps` has lapsed, and each in `lapsed` has.
+spec fn are_sorted_out(rules: Rules, steps: Reached, lapsed: Set<Step>) -> Bool {
+  (every step, _ in steps { rules.can_occur(step) })
+    and every step in lapsed { rules.has_lapsed(step) }
+}
+
+// Whether `steps` has all that follows from each of its steps, as `reached_steps` returns them.
+spec fn is_whole_walk(rules: Rules, steps: Reached) -> Bool {
+  every step, _ in steps {
+    rules.can_occur(step) and every next in rules.next_steps(step) { steps.has(next) }
+  }
 }
 
 // Whether `destinations` has one for each mailbox and remote address among `steps`, and no other.

@@ -177,15 +177,34 @@ fn checked_targets(targets: [Address]) -> Targets {
 //    A retired name is known too, and its mail goes no further.
 // 3. The domain's catchall.
 // 4. It's unknown.
+// A forward or a catchall whose targets are all retired has lapsed, and is as if it weren't there.
 pub fn Rules.lookup(self, address: Address) -> Step {
+  spec first = @first_match(address)
+  spec domain = address.name.domain
+  spec is_known = any known, _ in @names { is_meant_for(address.name, known) }
+
+  claim (result is :remote(_)) == (not @domains.has(domain))
+
+  // A catchall never takes mail meant for a known name, tagged or not. It takes all the rest.
+  claim (result is :catchall(_))
+    == (not is_known and @catchalls.has(domain) and not @has_lapsed(:catchall(domain)))
+  claim @can_occur(result)
+  claim result == match first {
+    :forward(name) if @has_lapsed(first) => :mailbox(name)
+    :catchall(_) if @has_lapsed(first) => :unknown(address.name)
+    else => first
+  }
+
+  step = @first_match(address)
+  if @has_lapsed(step) { next_match(address, step) } else { step }
+}
+
+// Does the work of `lookup`, but takes no notice of whether a rule has lapsed.
+fn Rules.first_match(self, address: Address) -> Step {
   spec domain_of_address = address.name.domain
   spec is_known = any known, _ in @names { is_meant_for(address.name, known) }
 
-  claim (result is :remote(_)) == (not @domains.has(domain_of_address))
-
-  // A catchall never takes mail meant for a known name, tagged or not. It takes all the rest.
   claim (result is :catchall(_)) == (not is_known and @catchalls.has(domain_of_address))
-  claim @can_occur(result)
   claim match result {
     :forward(name) => @is_best_match(address.name, name) and @names.get(name) is some(:forward(_))
     :mailbox(name) => @is_best_match(address.name, name) and @names.get(name) is some(:mailbox)
@@ -208,6 +227,26 @@ pub fn Rules.lookup(self, address: Address) -> Step {
   domain = address.name.domain
   if @catchalls.has(domain) { return :catchall(domain) }
   if @domains.has(domain) { :unknown(address.name) } else { :remote(address) }
+}
+
+// Returns the step that an address takes in place of a forward or a catchall that has lapsed.
+internal fn next_match(address: Address, lapsed: Step) -> Step {
+  if lapsed is :forward(name) { :mailbox(name) } else { :unknown(address.name) }
+}
+
+// Whether a step is a forward or a catchall whose targets are all retired.
+internal fn Rules.has_lapsed(self, step: Step) -> Bool {
+  claim result
+    == (step is :forward(_) | :catchall(_)
+      and every target in @targets_of(step) { @is_retired(target.name) })
+
+  step is :forward(_) | :catchall(_) and @targets_of(step).all(target => @passes_over(target))
+}
+
+fn Rules.passes_over(self, target: Address) -> Bool {
+  claim result == @is_retired(target.name)
+
+  @first_match(target) is :retired(_)
 }
 
 // Returns the longest known name that `name` is, or adds a tag to. Each plus sign is tried, since
@@ -235,7 +274,7 @@ fn Rules.known_name(self, name: Name) -> Name? {
 
 // Returns the steps that a rule sends mail to, or nothing for an end. A forward that names its own
 // mailbox delivers there, and doesn't run again.
-internal fn Rules.next_steps(self, step: Step) -> List<Step> {
+internal spec fn Rules.next_steps(self, step: Step) -> List<Step> {
   claim result.size == @targets_of(step).size
   claim every next in result { @can_occur(next) }
   claim if @can_occur(step) and step is :alias(_) | :forward(_) | :catchall(_) { result.size > 0 }
@@ -248,7 +287,25 @@ internal fn Rules.next_steps(self, step: Step) -> List<Step> {
   }
 
   @targets_of(step).map(target => {
-    next = @lookup(target)
+    if step is :forward(name) and @is_best_match(target.name, name) {
+      :mailbox(name)
+    } else {
+      @lookup(target)
+    }
+  })
+}
+
+// Like `next_steps`, but leaves in the rules that have lapsed. Telling that one has can take a look
+// at all of its targets, so a caller that may meet it many times should ask only once.
+internal fn Rules.written_steps(self, step: Step) -> List<Step> {
+  claim result.size == @targets_of(step).size
+  claim every i, next in result {
+    @next_steps(step)[i]
+      == if @has_lapsed(next) { next_match(@targets_of(step)[i], next) } else { next }
+  }
+
+  @targets_of(step).map(target => {
+    next = @first_match(target)
     if next == step and step is :forward(name) { :mailbox(name) } else { next }
   })
 }
@@ -269,8 +326,9 @@ internal fn Rules.keeps_copy(self, step: Step) -> Bool {
   claim result
     == (step is :forward(name)
       and any target in @targets_of(step) { @is_best_match(target.name, name) })
+  claim if result and step is :forward(name) { @next_steps(step).has(:mailbox(name)) }
 
-  step is :forward(name) and @next_steps(step).has(:mailbox(name))
+  step is :forward(_) and @targets_of(step).any(target => @first_match(target) == step)
 }
 
 internal fn Rules.targets_of(self, step: Step) -> [Address] {
@@ -331,11 +389,12 @@ internal spec fn Rules.is_retired(self, name: Name) -> Bool {
 }
 
 // Whether these rules have the rule or the mailbox that a step names, and no name for a remote one.
+// A rule that has lapsed doesn't count.
 internal spec fn Rules.can_occur(self, step: Step) -> Bool {
   match step {
     :alias(name) => @names.get(name) is some(:alias(_))
-    :forward(name) => @names.get(name) is some(:forward(_))
-    :catchall(domain) => @catchalls.has(domain)
+    :forward(name) => @names.get(name) is some(:forward(_)) and not @has_lapsed(step)
+    :catchall(domain) => @catchalls.has(domain) and not @has_lapsed(step)
     :mailbox(name) => @names.has(name)
     :remote(address) => not @names.has(address.name)
     :unknown(_) | :retired(_) => true

@@ -58,3 +58,13 @@ expand 1 'for (i = 0; i < n; i++) {
   print "alias r" i "@x.test -> m" i "@x.test" (i + 1 < n ? ", r" i + 1 "@x.test" : "")
 }'
 expect_count $n 'unknown m'
+
+echo 'a long chain in which every rule meets a forward and a catchall with many retired targets'
+expand 1 'print "retired cy@x.test\nmailbox bob@x.test"
+  printf "forward bob@x.test ->"
+  for (i = 0; i < n; i++) printf " cy+%d@x.test", i
+  printf " bob@far.test\ncatchall x.test ->"
+  for (i = 0; i < n; i++) printf " cy+%d@x.test", i
+  for (i = 0; i < n; i++) printf "\nalias r%d@x.test -> r%d@x.test, bob@x.test, u%d@x.test", i, i + 1, i'
+expect_count $((n + 1)) unknown
+expect_count 1 'remote bob@far.test'

@@ -80,3 +80,11 @@ proof fn meets_a_circle(edges: List<List<Int>>, found: [List<Int>], nodes: List<
 
   claim any node in nodes { circles.is_listed(found, node) }
 }
+
+proof fn kept_copies_are_reached(rules: Rules, steps: Reached) {
+  require is_whole_walk(rules, steps)
+
+  claim every step in steps.keys() {
+    if step is :forward(name) and rules.keeps_copy(step) { steps.keys().has(:mailbox(name)) }
+  }
+}

@@ -99,6 +99,14 @@ pub proof fn the_order_of_rules_is_ignored(a: Rules, b: Rules, address: Address,
 
   prove a.has(:domain(address.name.domain)) == b.has(:domain(address.name.domain))
   prove a.known_name(address.name) == b.known_name(address.name)
+
+  first = a.first_match(address)
+  prove first == b.first_match(address) and a.targets_of(first) == b.targets_of(first)
+  prove every target in a.targets_of(first) { a.passes_over(target) == b.passes_over(target) } by {
+    prove a.known_name(target.name) == b.known_name(target.name)
+  }
+
+  prove a.has_lapsed(first) == b.has_lapsed(first)
 }
 
 proof fn same_entry(a: Rules, b: Rules, name: Name) {
