@@ -540,3 +540,44 @@ test "a catchall with only retired targets takes nothing, but an alias stays" wi
     output,
   )
 }
+
+test "a retired tag in a mailbox's own forward still keeps the copy" with scenarios {
+  file = """
+    domain x.test
+    mailbox ann@x.test
+    mailbox bob@x.test
+    forward ann@x.test -> ann+shop@x.test, bob@x.test
+    retired ann+shop@x.test
+    alias team@x.test -> ann+shop@x.test, bob@x.test
+    """
+  plan = """
+    mailbox ann@x.test
+      for ann+bills@x.test tag shop
+    mailbox bob@x.test
+      for ann+bills@x.test tag bills
+      for team@x.test
+    failed ann+shop@x.test
+      unknown ann+shop@x.test
+    """
+  expect_plan(file, ["ann+bills@x.test", "ann+shop@x.test", "team@x.test"], 1, plan)
+}
+
+test "only a target that would be the mailbox itself keeps the copy" with scenarios {
+  file = """
+    domain x.test
+    mailbox ann@x.test
+    mailbox bob@x.test
+    mailbox bob+work@x.test
+    retired ann+shop@x.test
+    retired bob+work+old@x.test
+    forward ann@x.test -> ann+shop+sale@x.test
+    forward bob@x.test -> bob+work+old@x.test, bob@far.test
+    """
+  plan = """
+    mailbox ann@x.test
+      for ann@x.test tag shop+sale
+    remote bob@far.test
+      for bob+news@x.test
+    """
+  expect_plan(file, ["ann@x.test", "bob+news@x.test"], 0, plan)
+}
