@@ -297,3 +297,26 @@ test "a forward or catchall with only retired targets is as if its line weren't 
       == plan_message(rules_file.parse(model.in_force().file(0)), given)
   }
 }
+
+fn Model.without_retired(self) -> Model {
+  var lines = @lines
+  lines.retain((head, _) => not head.starts_with("retired"))
+  Model { lines }
+}
+
+// How mail that's sent straight to a mailbox arrives there, if it does.
+fn own_arrival(model: Model, name: Str) -> Text? {
+  plan = plan_message(rules_file.parse(model.file(0)), [address_of(name)])
+  delivery = try plan.deliveries.first_where(found => "{found.destination}" == "mailbox {name}")
+  describe_arrival(delivery.arrivals[0].recipient, delivery.arrivals[0].tag)
+}
+
+test "a mailbox keeps its copy, with the same tag, whichever names are retired" {
+  for seed in 0..3000 {
+    model = random_model(u64(seed), may_retire: true)
+    earlier = model.without_retired()
+    for name in names.filter(name => earlier.keeps_copy("forward {name}")) {
+      expect own_arrival(model, name) is some(arrival) and arrival == own_arrival(earlier, name)
+    }
+  }
+}

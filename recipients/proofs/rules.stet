@@ -66,6 +66,21 @@ pub proof fn a_catchall_to_retired_names_takes_no_mail(
   claim rules.lookup(address) == :unknown(address.name)
 }
 
+// Retiring a name never stops a mailbox's kept copy. Its mail still meets its forward, and that
+// still keeps a copy, which `expand_partial` then delivers.
+pub proof fn retiring_a_name_stops_no_kept_copy(
+  before: Rules,
+  after: Rules,
+  retired: Name,
+  address: Address,
+) {
+  spec forward = Step.forward(address.name)
+
+  require after.adds_only(:retired(retired), before), before.keeps_copy(forward)
+
+  claim after.lookup(address) == forward and after.keeps_copy(forward)
+}
+
 // An address's own tag is all that follows the longest known name and a plus sign. It has none if
 // that's empty, or if it's meant for a retired name or for no known name.
 pub proof fn a_tag_follows_the_known_name(rules: Rules, address: Address, known: Name) {
