@@ -23,7 +23,8 @@ None.
 14. Everyone else on a list gets the message, with the same tag, just as if the list didn't name a
     retired address.
 15. A sender can't change a remote address that my rules send to into a spelling that I never wrote.
-16. A mailbox that forwards only to retired names gets its own mail.
+16. Retiring a name never stops a mailbox's kept copy, and a mailbox that forwards only to retired
+    names gets its own mail.
 
 ## Other rules that a user would notice
 - A tag isn't part of a mailbox destination, so `ann+a` and `ann+b` are one delivery. Only a
@@ -41,7 +42,7 @@ None.
 - A forward or catchall whose targets are all retired acts as if its line weren't there, but it's
   still a rule when others are added, so a second one is refused.
 - Retiring `ann+shop` stops that address, and not the tag: `team+shop` still reaches Ann tagged
-  `shop`. But `forward ann -> ann+shop` then names the retired address, and so keeps no copy.
+  `shop`, and `forward ann -> ann+shop` still keeps her copy.
 - An alias that names itself is a loop, and so is a catchall that sends to a name that only it takes.
 - A subdomain isn't hosted unless it's declared too.
 - Destinations are listed nearest first, and then in the order that the targets were written.

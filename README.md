@@ -151,13 +151,13 @@ The lists that name her needn't change.
   an address that would give no other line.
 - The longest name wins, as usual. `retired ann+shop@example.com` stops `ann+shop` and
   `ann+shop+sale`, while Ann gets the rest of her mail. A mailbox `cy+work` still gets its own.
+- In a mailbox's own forward, a target that would be that mailbox without the `retired` lines doesn't
+  count as retired. So `forward ann -> ann+shop, bob` still keeps Ann's copy, tagged `shop`.
 
 **A forward or catchall to an alias still applies, even if all of the alias's targets are retired.**
 With `forward bob -> sales` and `alias sales -> cy`, Bob gets nothing, and a list that reaches him and
 somebody else reports no problem. `catchall -> sales` hides a misspelled name on a list in the same
 way. So when you retire an alias's last target, retire the alias too.
-
-With `forward ann -> ann+shop, bob`, retiring `ann+shop` stops all of Ann's copies, with no warning.
 
 ## A message's plan
 
@@ -210,7 +210,8 @@ Proved about one address:
   unknown. So mail sent straight to a retired name reaches nobody, and is unknown, tag and all.
 - A rule that has other targets reaches the same destinations with or without its retired ones.
 - A mailbox that forwards to itself keeps a copy, and is never part of a loop. Forwarding `ann` to
-  `ann+shop` counts only if `ann+shop` isn't itself a mailbox, an alias or retired.
+  `ann+shop` counts only if `ann+shop` isn't itself a mailbox or an alias.
+- Retiring a name never stops a mailbox's kept copy. That it keeps its tag too is only tested.
 - Each reported loop is a real one: a circle that the mail reaches, on which nobody keeps a copy.
   Every real loop is reported, or shares a rule with one that is. No rule is reported twice.
 - `expand` succeeds exactly when there's no loop and no unknown name. Otherwise its failure holds

@@ -55,7 +55,7 @@ fn Model.file(self, seed: u64) -> Text {
   lines.join("\n")
 }
 
-fn Model.first_step(self, address: Str) -> Text {
+fn Model.first_step(self, address: Str, heeds_retired: Bool = true) -> Text {
   lower = address.lower_ascii()
   (local, some(domain)) = lower.cut('@') else panic("every address has an @")
   if not hosted.has(domain) { return "remote {address}" }
@@ -66,15 +66,22 @@ fn Model.first_step(self, address: Str) -> Text {
       if @lines.has(head) { return head }
     }
 
-    if @lines.has("retired {pieces[..count].join("+")}@{domain}") { return "retired {lower}" }
+    is_retired = @lines.has("retired {pieces[..count].join("+")}@{domain}")
+    if heeds_retired and is_retired { return "retired {lower}" }
   }
 
   if @lines.has("catchall {domain}") { "catchall {domain}" } else { "unknown {lower}" }
 }
 
+// In a mailbox's own forward, a target that would be that mailbox without the retired lines is.
+fn Model.target_step(self, step: Str, target: Str) -> Text {
+  is_own = step.starts_with("forward") and @first_step(target, heeds_retired: false) == step
+  if is_own { step } else { @first_step(target) }
+}
+
 fn Model.sends_to(self, step: Str) -> List<Text> {
   targets = @lines.get(step) else return []
-  targets.map(target => @first_step(target))
+  targets.map(target => @target_step(step, target))
 }
 
 fn Model.keeps_copy(self, step: Str) -> Bool {
@@ -179,8 +186,8 @@ fn Model.destinations(self, recipient: Str) -> List<Text> {
 }
 
 // What follows the known name and its plus sign, or "" if the address has no tag.
-fn Model.own_tag(self, address: Str) -> Text {
-  (kind, some(name)) = @first_step(address).cut(' ') else panic("every step has a kind and a name")
+fn own_tag(address: Str, step: Str) -> Text {
+  (kind, some(name)) = step.cut(' ') else panic("every step has a kind and a name")
   if kind is "remote" | "catchall" | "unknown" { return "" }
   known_pieces = name.split('+').count()
   address.lower_ascii().cut('@').0.split('+').list()[known_pieces..].join("+")
@@ -191,10 +198,11 @@ fn Model.arrival(self, recipient: Str, destination: Str) -> Text {
   if destination.starts_with("remote") { return "for {recipient}" }
   routes = @ends(@first_step(recipient), [], []).filter(((_, end)) => end == destination)
   (best, _) = routes.min_by(((route, _)) => (route.size, route)) else panic("it leads there")
-  var address = "{recipient}", tag = @own_tag(recipient)
+  var step = @first_step(recipient), tag = own_tag(recipient, step)
   for choice in best {
-    address = @lines[@first_step(address)][choice]
-    if @own_tag(address) != "" { tag = @own_tag(address) }
+    target = @lines[step][choice]
+    step = @target_step(step, target)
+    if own_tag(target, step) != "" { tag = own_tag(target, step) }
   }
 
   if tag == "" { "for {recipient}" } else { "for {recipient} tag {tag}" }
@@ -259,7 +267,7 @@ test "and so are a fixed thousand messages" {
 fn Model.tidied(self) -> Model {
   var lines = Map<Text, List<Text>>()
   for head, targets in @lines {
-    others = targets.filter(target => not @first_step(target).starts_with("retired"))
+    others = targets.filter(target => not @target_step(head, target).starts_with("retired"))
     lines[head] = if others.is_empty() { targets } else { others }
   }
 
@@ -283,7 +291,7 @@ fn Model.in_force(self) -> Model {
   var lines = @lines
   lines.retain((head, targets) => {
     may_lapse = head.starts_with("forward") or head.starts_with("catchall")
-    not may_lapse or targets.any(target => not @first_step(target).starts_with("retired"))
+    not may_lapse or targets.any(target => not @target_step(head, target).starts_with("retired"))
   })
 
   Model { lines }

@@ -299,8 +299,22 @@ test "a retired plus address stops no carried tag, and lends no tag to the next 
   expect anns_tag(rules, "team+shop") == "shop"
 }
 
-test "a forward to a retired plus address of its own keeps no copy" {
+test "a forward to a retired plus address of its own still keeps a copy" {
   var rules = office_with_leavers()
   forward(edit rules, "ann", "ann+shop bob")
-  expect outcome(rules, "ann") == "mailbox bob"
+  forward(edit rules, "cy", "ann+shop")
+  expect outcome(rules, "ann") == "mailbox ann, mailbox bob"
+  expect outcome(rules, "cy") == "mailbox cy"
+  expect anns_tag(rules, "ann+news") == "shop"
+  expect outcome(rules, "ann+shop") == "unknown ann+shop"
+}
+
+test "rules that are added later can make a forward lapse, and bring it back" {
+  var rules = office()
+  forward(edit rules, "bob", "dee+work")
+  rules.add_retired(name_of("dee"))
+  expect outcome(rules, "bob") == "mailbox bob"
+  expect rules.add_forward(name_of("bob"), addresses_of("ann")) fails :already_forwarded(_)
+  rules.add_mailbox(name_of("dee+work"))
+  expect outcome(rules, "bob") == "mailbox dee+work"
 }

@@ -238,38 +238,62 @@ internal fn next_match(address: Address, lapsed: Step) -> Step {
 internal fn Rules.has_lapsed(self, step: Step) -> Bool {
   claim result
     == (step is :forward(_) | :catchall(_)
-      and every target in @targets_of(step) { @is_retired(target.name) })
+      and every target in @targets_of(step) { @passes_over(step, target) })
 
-  step is :forward(_) | :catchall(_) and @targets_of(step).all(target => @passes_over(target))
+  step is :forward(_) | :catchall(_)
+    and @targets_of(step).all(target => @target_match(step, target) is :retired(_))
 }
 
-fn Rules.passes_over(self, target: Address) -> Bool {
-  claim result == @is_retired(target.name)
+// Like `first_match`, for a target of the rule at `step`. A forward that names its own mailbox
+// delivers there, and doesn't run again. Retiring a tag of that mailbox doesn't stop it.
+fn Rules.target_match(self, step: Step, target: Address) -> Step {
+  spec is_target = @targets_of(step).has(target)
 
-  @first_match(target) is :retired(_)
+  claim if is_target {
+    result
+      == if step is :forward(name) and @is_kept_copy(step, target) {
+        :mailbox(name)
+      } else {
+        @first_match(target)
+      }
+  }
+
+  claim if is_target { (result is :retired(_)) == @passes_over(step, target) }
+
+  next = @first_match(target)
+  :forward(name) = step else return next
+  is_kept =
+    next == step or (next is :retired(_) and @known_name(target.name, with_retired: false) == name)
+  if is_kept { :mailbox(name) } else { next }
 }
 
 // Returns the longest known name that `name` is, or adds a tag to. Each plus sign is tried, since
 // a known name such as c++ may have some of its own.
-fn Rules.known_name(self, name: Name) -> Name? {
+fn Rules.known_name(self, name: Name, with_retired: Bool = true) -> Name? {
   claim match result {
-    some(known) => @is_best_match(name, known)
-    none => every known, _ in @names { not is_meant_for(name, known) }
+    some(known) => @is_longest_known(name, known, with_retired)
+    none => every known, _ in @names {
+      not (@knows(known, with_retired) and is_meant_for(name, known))
+    }
   }
 
-  if @names.has(name) { return name }
+  if @knows(name, with_retired) { return name }
   for at in reverse 0..name.local.size {
     invariant every known, _ in @names {
-      if is_meant_for(name, known) { known.local.size < at }
+      if @knows(known, with_retired) and is_meant_for(name, known) { known.local.size < at }
     }
 
     if name.local[at] == '+' {
       untagged = name.before_plus(at)
-      if @names.has(untagged) { return untagged }
+      if @knows(untagged, with_retired) { return untagged }
     }
   }
 
   none
+}
+
+fn Rules.knows(self, name: Name, with_retired: Bool) -> Bool {
+  @names.get(name) is some(entry) and (with_retired or entry is not :retired)
 }
 
 // Returns the steps that a rule sends mail to, or nothing for an end. A forward that names its own
@@ -278,16 +302,9 @@ internal spec fn Rules.next_steps(self, step: Step) -> List<Step> {
   claim result.size == @targets_of(step).size
   claim every next in result { @can_occur(next) }
   claim if @can_occur(step) and step is :alias(_) | :forward(_) | :catchall(_) { result.size > 0 }
-  claim every i, target in @targets_of(step) {
-    if step is :forward(name) and @is_best_match(target.name, name) {
-      result[i] == :mailbox(name)
-    } else {
-      result[i] == @lookup(target)
-    }
-  }
 
   @targets_of(step).map(target => {
-    if step is :forward(name) and @is_best_match(target.name, name) {
+    if step is :forward(name) and @is_kept_copy(step, target) {
       :mailbox(name)
     } else {
       @lookup(target)
@@ -304,10 +321,7 @@ internal fn Rules.written_steps(self, step: Step) -> List<Step> {
       == if @has_lapsed(next) { next_match(@targets_of(step)[i], next) } else { next }
   }
 
-  @targets_of(step).map(target => {
-    next = @first_match(target)
-    if next == step and step is :forward(name) { :mailbox(name) } else { next }
-  })
+  @targets_of(step).map(target => @target_match(step, target))
 }
 
 // Returns an address's own tag, given the step that it leads to. It only has one if that step is
@@ -323,12 +337,12 @@ internal fn own_tag(address: Address, step: Step) -> Str? {
 
 // Whether a step is the forward of a mailbox that sends to itself.
 internal fn Rules.keeps_copy(self, step: Step) -> Bool {
-  claim result
-    == (step is :forward(name)
-      and any target in @targets_of(step) { @is_best_match(target.name, name) })
+  claim result == any target in @targets_of(step) { @is_kept_copy(step, target) }
   claim if result and step is :forward(name) { @next_steps(step).has(:mailbox(name)) }
 
-  step is :forward(_) and @targets_of(step).any(target => @first_match(target) == step)
+  step is :forward(name)
+    and @targets_of(step)
+      .any(target => @target_match(step, target) is :mailbox(own) and own == name)
 }
 
 internal fn Rules.targets_of(self, step: Step) -> [Address] {
@@ -378,9 +392,28 @@ spec fn is_meant_for(name: Name, known: Name) -> Bool {
 }
 
 spec fn Rules.is_best_match(self, name: Name, best: Name) -> Bool {
-  @names.has(best) and is_meant_for(name, best) and every known, _ in @names {
-    if is_meant_for(name, known) { known.local.size <= best.local.size }
+  @is_longest_known(name, best, with_retired: true)
+}
+
+spec fn Rules.is_longest_known(self, name: Name, best: Name, with_retired: Bool) -> Bool {
+  @knows(best, with_retired) and is_meant_for(name, best) and every known, _ in @names {
+    if @knows(known, with_retired) and is_meant_for(name, known) {
+      known.local.size <= best.local.size
+    }
   }
+}
+
+// Whether a step is a mailbox's forward, and a target would be that mailbox if no name were
+// retired.
+internal spec fn Rules.is_kept_copy(self, step: Step, target: Address) -> Bool {
+  step is :forward(name)
+    and @names.get(name) is some(:forward(_))
+    and @is_longest_known(target.name, name, with_retired: false)
+}
+
+// Whether the rule at `step` takes a target to be retired.
+internal spec fn Rules.passes_over(self, step: Step, target: Address) -> Bool {
+  @is_retired(target.name) and not @is_kept_copy(step, target)
 }
 
 // Whether the longest known name that `name` is meant for is a retired one.

@@ -37,12 +37,13 @@ pub proof fn retired_targets_change_no_destination(
 }
 
 // Whether each address meets the same rule in both, and each rule has the same targets apart from
-// retired ones.
+// retired ones. A mailbox's own tag in its forward doesn't count as retired.
 spec fn differ_only_in_retired_targets(a: Rules, b: Rules) -> Bool {
   (every address: Address { a.lookup(address) == b.lookup(address) }) and every step: Step {
     every target: Address {
-      a.lookup(target) is :retired(_)
-        or a.targets_of(step).has(target) == b.targets_of(step).has(target)
+      a.is_kept_copy(step, target) == b.is_kept_copy(step, target)
+        and (a.passes_over(step, target)
+          or a.targets_of(step).has(target) == b.targets_of(step).has(target))
     }
   }
 }
@@ -82,7 +83,7 @@ proof fn other_rules_send_it_on(a: Rules, b: Rules, step: Step, next: Step) {
 
   if next is not :retired(_) and a.next_steps(step).find(next) is some(i) {
     target = a.targets_of(step)[i]
-    prove a.lookup(target) == b.lookup(target) and a.lookup(target) is not :retired(_)
+    prove a.lookup(target) == b.lookup(target) and not a.passes_over(step, target)
     prove b.targets_of(step).has(target)
     if b.targets_of(step).find(target) is some(j) { prove b.next_steps(step)[j] == next }
   }

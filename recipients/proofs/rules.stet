@@ -40,7 +40,8 @@ pub proof fn a_retired_name_is_never_caught(rules: Rules, retired: Name, address
   }
 }
 
-// A mailbox that forwards only to retired names gets its own mail.
+// A mailbox that forwards only to retired names gets its own mail: straight, or as a kept copy if
+// one of them is its own tag.
 pub proof fn a_forward_to_retired_names_costs_no_mail(
   rules: Rules,
   name: Name,
@@ -51,6 +52,7 @@ pub proof fn a_forward_to_retired_names_costs_no_mail(
   require every target in targets { rules.is_retired(target.name) }
 
   claim rules.lookup(address) == :mailbox(name)
+    or (rules.lookup(address) == :forward(name) and rules.keeps_copy(:forward(name)))
 }
 
 // A catchall that sends only to retired names hides no unknown name.
@@ -79,6 +81,28 @@ pub proof fn retiring_a_name_stops_no_kept_copy(
   require after.adds_only(:retired(retired), before), before.keeps_copy(forward)
 
   claim after.lookup(address) == forward and after.keeps_copy(forward)
+
+  prove every name: Name { before.knows(name, false) == after.knows(name, false) } by {
+    same_name_in_use(before, after, retired, name)
+  }
+
+  if before.names.get(address.name) is some(:forward(targets))
+      and targets.first_where(target => before.is_kept_copy(forward, target)) is some(target) {
+    prove after.has(:forward(address.name, targets))
+    prove after.targets_of(forward).has(target) and after.is_kept_copy(forward, target)
+    prove after.first_match(address) == forward and not after.has_lapsed(forward)
+  }
+}
+
+proof fn same_name_in_use(before: Rules, after: Rules, retired: Name, name: Name) {
+  require after.adds_only(:retired(retired), before)
+
+  claim before.knows(name, false) == after.knows(name, false)
+
+  prove before.has(:mailbox(name)) == after.has(:mailbox(name))
+
+  if before.names.get(name) is some(:alias(targets)) { prove after.has(:alias(name, targets)) }
+  if after.names.get(name) is some(:alias(targets)) { prove before.has(:alias(name, targets)) }
 }
 
 // An address's own tag is all that follows the longest known name and a plus sign. It has none if
@@ -113,15 +137,31 @@ pub proof fn the_order_of_rules_is_ignored(a: Rules, b: Rules, address: Address,
   }
 
   prove a.has(:domain(address.name.domain)) == b.has(:domain(address.name.domain))
-  prove a.known_name(address.name) == b.known_name(address.name)
+
+  same_known_name(a, b, address.name, true)
 
   first = a.first_match(address)
   prove first == b.first_match(address) and a.targets_of(first) == b.targets_of(first)
-  prove every target in a.targets_of(first) { a.passes_over(target) == b.passes_over(target) } by {
-    prove a.known_name(target.name) == b.known_name(target.name)
+  prove every target in a.targets_of(first) {
+    a.target_match(first, target) == b.target_match(first, target)
+  } by {
+    same_known_name(a, b, target.name, true)
+    same_known_name(a, b, target.name, false)
+    prove a.has(:domain(target.name.domain)) == b.has(:domain(target.name.domain))
   }
 
   prove a.has_lapsed(first) == b.has_lapsed(first)
+}
+
+proof fn same_known_name(a: Rules, b: Rules, name: Name, with_retired: Bool) {
+  require every known: Name { a.names.get(known) == b.names.get(known) }
+
+  claim a.known_name(name, with_retired) == b.known_name(name, with_retired)
+
+  prove every known: Name { a.knows(known, with_retired) == b.knows(known, with_retired) }
+
+  if a.known_name(name, with_retired) is some(known) { prove b.names.has(known) }
+  if b.known_name(name, with_retired) is some(known) { prove a.names.has(known) }
 }
 
 proof fn same_entry(a: Rules, b: Rules, name: Name) {
