@@ -581,3 +581,52 @@ test "only a target that would be the mailbox itself keeps the copy" with scenar
     """
   expect_plan(file, ["ann@x.test", "bob+news@x.test"], 0, plan)
 }
+
+test "an international domain is its xn-- form in a recipient" with scenarios {
+  file = """
+    domain xn--embcd.ir
+    mailbox ann@xn--embcd.ir
+    domain xn--mgba0gys1lma.com
+    mailbox ann@xn--mgba0gys1lma.com
+    domain xn--mgbh0fb7l.com
+    mailbox ann@xn--mgbh0fb7l.com
+    domain xn--10cl1a0b660p.lk
+    mailbox ann@xn--10cl1a0b660p.lk
+    domain xn--f9dt7l.com
+    mailbox ann@xn--f9dt7l.com
+    """
+  output = """
+    ann@۱۲۳.ir
+      mailbox ann@xn--embcd.ir
+    ann@کالا۲۴.com
+      mailbox ann@xn--mgba0gys1lma.com
+    ann@مثال١.com
+      mailbox ann@xn--mgbh0fb7l.com
+    ann@ශ්\u{200d}රී.lk
+      mailbox ann@xn--10cl1a0b660p.lk
+    ann@ᏣᎳᎩ.com
+      mailbox ann@xn--f9dt7l.com
+    """
+  expect_output(
+    file,
+    "rules ann@۱۲۳.ir ann@کالا۲۴.com ann@مثال١.com ann@ශ්\u{200d}රී.lk ann@ᏣᎳᎩ.com",
+    0,
+    output,
+  )
+}
+
+test "an international domain is its xn-- form in a rule" with scenarios {
+  file = """
+    domain ۱۲۳.ir
+    mailbox ann@۱۲۳.ir
+    forward ann@xn--embcd.ir -> ann@۱۲۳.ir, ann@کالا۲۴.com, ann@xn--mgba0gys1lma.com
+    """
+  output = """
+    ann+news@xn--embcd.ir
+      mailbox ann@xn--embcd.ir
+      remote ann@کالا۲۴.com
+    nobody@۱۲۳.ir
+      unknown nobody@xn--embcd.ir
+    """
+  expect_output(file, "rules ann+news@xn--embcd.ir nobody@۱۲۳.ir", 1, output)
+}
