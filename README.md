@@ -121,7 +121,9 @@ For the address given, and again for each target of a rule, the first of these d
 4. The domain's **catchall** takes it.
 5. It's **unknown**.
 
-Addresses are compared without regard to case.
+Addresses are compared without regard to case. A domain that's valid in IDNA 2008, as of Unicode 17,
+is the same domain as its `xn--` form, so `ann@bücher.example` is `ann@xn--bcher-kva.example`. It has
+to be written in that form only if the address would otherwise have more than 254 bytes in UTF-8.
 
 A mailbox whose forward names it, with or without a tag, **keeps a copy**: it gets local delivery.
 A circle of rules on which nobody keeps a copy is a **loop**, even if some mail also leaves it. Of
@@ -243,6 +245,8 @@ Only tested:
 
 - Which text is an address, which spellings count as the same, and that a printed name reads back
   as itself.
+- That a valid international domain is its `xn--` form, and that no invisible or variant character
+  makes a hosted domain into another. Every script's letters and digits are tried.
 - Where a line of the rules file ends, reading it as a rule or a comment, and that a good file is
   accepted in any order.
 - Which reason and line number a refusal gives.

@@ -2,6 +2,7 @@
 import addr
 import smtp
 import unicode
+import ./idna
 
 // SMTP can't carry a longer address (RFC 5321, section 4.5.3.1.3).
 const max_address_bytes = 254
@@ -36,6 +37,11 @@ pub Address is Shown {
 pub fn Domain.parse(text: Str) -> Domain? {
   if text.strip_prefix("[") is some(rest) { return parse_literal(try rest.strip_suffix("]")) }
 
+  // smtp converts most international domains, some invalid ones too, but not all that are valid.
+  parse_named(text) else parse_named(try idna.to_ascii(text))
+}
+
+fn parse_named(text: Str) -> Domain? {
   // smtp only reads a domain as part of an address.
   address = try smtp.Address.parse_international("x@{text}")
   converted = address.with_ascii_domain()

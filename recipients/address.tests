@@ -252,3 +252,49 @@ test "no character makes a look-alike of a hosted domain into another domain" {
     expect Domain.parse("{before}{plain}{after}.ir") == domain
   }
 }
+
+test "a label that IDNA 2008 rules out is still refused, beside one that it allows" {
+  label = each(
+    // A joiner that changes nothing that's seen.
+    "a\u{200d}b",
+    "a\u{200c}b",
+    "\u{628}\u{200d}\u{628}",
+    "\u{627}\u{200c}\u{628}",
+    "\u{628}\u{200c}\u{621}",
+    "\u{628}\u{200c}",
+    "\u{628}\u{200c}\u{661}",
+    "\u{628}\u{200c}۱",
+    "\u{628}\u{661}\u{200c}\u{628}",
+    // Mixed directions or digits.
+    "\u{661}\u{662}",
+    "۱\u{628}",
+    "\u{628}a۱",
+    "\u{628}\u{661}۱",
+    "\u{628}\u{661}1",
+    "\u{628}۱\u{2b9}",
+    // Punctuation that's out of place.
+    "a·۱",
+    "\u{375}۱",
+    "۱\u{5f3}",
+    "۱・",
+    "-۱",
+    "۱-",
+    "xn--۱",
+    "۱_۲",
+    "۱。۲",
+    "",
+    // Characters that no label has, or begins with.
+    "۱☃",
+    "\u{628}\u{640}۱",
+    "\u{1100}۱",
+    "۱\u{20d0}",
+    "\u{301}۱",
+  )
+
+  expect Domain.parse("{label}.۱۲۳.ir") is none
+}
+
+test "a label can be as long as DNS allows in its xn-- form" {
+  expect Domain.parse("۱".repeat(57))?.ascii.size == 63
+  expect Domain.parse("۱".repeat(each(58, 64, 1000))) is none
+}
