@@ -1,3 +1,4 @@
+import sim
 import ./helpers { address_of, addresses_of, describe_arrival, domain_of, name_of }
 
 // Hosts example.com, with the mailboxes ann, bob and cy.
@@ -317,4 +318,27 @@ test "rules that are added later can make a forward lapse, and bring it back" {
   expect rules.add_forward(name_of("bob"), addresses_of("ann")) fails :already_forwarded(_)
   rules.add_mailbox(name_of("dee+work"))
   expect outcome(rules, "bob") == "mailbox dee+work"
+}
+
+// The office, with a thousand more mailboxes on the list `all`.
+fn large_office() -> Rules {
+  var rules = office()
+  members = List.filled_by(1000, i => "m{i}")
+  for member in members { rules.add_mailbox(name_of(member)) }
+  alias(edit rules, "all", members.join(" "))
+  rules
+}
+
+// How many bytes it takes to plan a message to five addresses of a name, with tags of this size.
+fn bytes_to_plan(rules: Rules, name: Str, tag_size: Size) -> Int {
+  given = List.filled_by(5, i => address_of("{name}+{i.zero_pad(tag_size)}"))
+  sim.bytes_allocated(() => { _ = plan_message(rules, given) })
+}
+
+// A few copies of each tag are allowed, but nothing like one for each of a thousand mailboxes.
+const bytes_for_long_tags = 5 * 230 * 20
+
+test "a list's long tags aren't copied for each of its mailboxes" {
+  rules = large_office()
+  expect bytes_to_plan(rules, "all", 230) - bytes_to_plan(rules, "all", 3) <= bytes_for_long_tags
 }
