@@ -342,3 +342,31 @@ test "a list's long tags aren't copied for each of its mailboxes" {
   rules = large_office()
   expect bytes_to_plan(rules, "all", 230) - bytes_to_plan(rules, "all", 3) <= bytes_for_long_tags
 }
+
+// The ways in which a name can pass its mail on to a list.
+type Hop = alias | forward | kept_copy | catchall | loop | unknown_name
+type Hops = List<Hop> where it.size <= 4
+
+test "a tag's size costs no more for many destinations, whatever rules carry it" (hops: Hops) {
+  var rules = large_office(), next = "all"
+  for i, hop in hops {
+    name = "hop{i}"
+    if hop is :forward | :kept_copy { rules.add_mailbox(name_of(name)) }
+    match hop {
+      :alias => alias(edit rules, name, next)
+      :forward => forward(edit rules, name, "{next} {name}@far.example")
+      :kept_copy => forward(edit rules, name, "{name} {next}")
+      :loop => alias(edit rules, name, "{name} {next}")
+      :unknown_name => alias(edit rules, name, "ghost {next}")
+      :catchall => {
+        rules.add_domain(domain_of("{name}.example"))
+        rules.add_catchall(domain_of("{name}.example"), addresses_of(next))
+        alias(edit rules, name, "anybody@{name}.example")
+      }
+    }
+
+    next = name
+  }
+
+  expect bytes_to_plan(rules, next, 230) - bytes_to_plan(rules, next, 3) <= bytes_for_long_tags
+}

@@ -1,4 +1,5 @@
 // These tests run the real main on a simulated machine.
+import system { FakeStdout }
 import server/scenarios { CommandResult, run_command, start_command }
 
 const rules = """
@@ -629,4 +630,17 @@ test "an international domain is its xn-- form in a rule" with scenarios {
       unknown nobody@xn--embcd.ir
     """
   expect_output(file, "rules ann+news@xn--embcd.ir nobody@۱۲۳.ir", 1, output)
+}
+
+test "a plan is never held as one text, whichever of its parts is long"
+    with Stdout, Console = FakeStdout.new() {
+  (kind, members, count) =
+    each(("mailbox", 50, 50), ("mailbox", 1, 2000), ("# no mailbox", 1, 2000))
+  names = List.filled_by(members, i => "m{i}@x.test")
+  lines =
+    ["domain x.test", "alias all@x.test -> {names.join(" ")}"] + names.map(name => "{kind} {name}")
+  given = List.filled_by(count, i => parse_address("all+{i.zero_pad(230)}@x.test"))
+  _ = print_plan(rules_file.parse(lines.join("\n")), given)
+  sizes = Stdout.write_unbuffered.calls.map(call => call.args.data.size)
+  expect sizes.sum() > 500_000 and sizes.all(size => size < 100_000)
 }
