@@ -79,3 +79,5 @@ None.
 - `--message` needs at least one address, as the command does without it. Only the library's call
   takes no recipients, and gives an empty plan.
 - A plan takes about as long as asking about each recipient in turn.
+- Long tags take at most twice the memory of short ones, on a large list. A plan still grows with
+  recipients times destinations, and the library sets no limit on either.

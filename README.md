@@ -90,6 +90,10 @@ fn deliver(rules: recipients.Rules, addresses: [Address]) {
 ```
 
 - A failure also has the recipient's `loops` and `unknown` names.
+- An arrival's `recipient` and `tag` are `Frozen`, so that a plan has one copy of each. To compare
+  one, use its `.value`.
+- **Limit a message's recipients** before you plan it, as SMTP allows (RFC 5321 asks for 100). A plan
+  grows with recipients times destinations, and each tag on a list's name is another recipient.
 - **The sender chooses a tag,** and it can have `/` and `..` in it. Check it before you use it as a
   folder's name.
 
@@ -258,4 +262,6 @@ Only tested:
   with the same rules once those targets, or the rules that have lapsed, are struck out.
 - The command, which is also run on chains, loops and lists of 100,000 addresses, and on messages
   with 10,000 recipients, or ten that each lead to 100,000 mailboxes.
+- That a tag isn't copied for each destination, and that the command prints a plan in pieces.
+  `slow/long_tags.sh`, which is run by hand, checks that long tags take at most twice the memory.
 - That a project which adds the library passes its own proofs.

@@ -7,13 +7,16 @@ pub data Plan { deliveries: List<Delivery>, failures: List<Failure> }
 // One copy of the message, with each recipient that leads to it, in the order given.
 pub data Delivery { destination: Destination, arrivals: List<Arrival> }
 
-// A recipient's arrivals share its address, since it can have very many.
+// Arrivals share their addresses and their tags, since one recipient can have very many.
 // `tag` is the one that this recipient's mail brings to a mailbox, in lower case and never empty.
 // A stranger may have chosen it, and it can have `/` and `..` in it. A remote destination has none.
-pub data Arrival { recipient: Frozen<Address>, tag: Text? }
+pub data Arrival { recipient: Frozen<Address>, tag: Frozen<Text>? }
 
 // A recipient that meets a loop or an unknown name. It's partial if it still reaches a destination.
 pub data Failure { recipient: Address, is_partial: Bool, loops: List<Loop>, unknown: List<Name> }
+
+// The one copy of each tag that a plan has so far.
+type Tags = Map<Text, Frozen<Text>>
 
 // Returns where a message goes, with each destination once, and which of its recipients fail.
 // Recipients that are the same address count as one, with the first one's spelling and place.
@@ -44,7 +47,7 @@ pub fn plan_message(rules: Rules, recipients: [Address]) -> Plan {
   claim never panics
   claim terminates
 
-  var deliveries = Map<Name, Delivery>(), failures = List<Failure>()
+  var deliveries = Map<Name, Delivery>(), failures = List<Failure>(), tags = Tags()
   for at, recipient in without_repeats(recipients) {
     invariant are_deliveries_of(rules, counted[..at], deliveries)
     invariant failures.map(failure => failure.recipient)
@@ -55,7 +58,7 @@ pub fn plan_message(rules: Rules, recipients: [Address]) -> Plan {
     expansion = expansion_of(rules, steps)
     prove expansion == expand_partial(rules, recipient)
     spec before = deliveries
-    add_arrivals(edit deliveries, recipient, expansion.destinations, steps)
+    add_arrivals(edit deliveries, edit tags, recipient, expansion.destinations, steps)
     proof one_more_recipient(rules, counted, at, before, deliveries)
     if not expansion.is_complete() { failures.push(failure_of(recipient, expansion)) }
   }
@@ -96,6 +99,7 @@ fn without_repeats(recipients: [Address]) -> List<Address> {
 // Lists a recipient under each of its destinations.
 fn add_arrivals(
   edit deliveries: Map<Name, Delivery>,
+  edit tags: Tags,
   recipient: Address,
   destinations: [Destination],
   steps: Reached,
@@ -110,7 +114,7 @@ fn add_arrivals(
       adds_recipient(old deliveries, deliveries, recipient, destinations[..at])
     }
 
-    arrival = Arrival { recipient: shared_recipient, tag: tag_at(steps, destination) }
+    arrival = Arrival { recipient: shared_recipient, tag: tag_at(steps, destination, edit tags) }
     add_arrival(edit deliveries, destination, arrival)
   }
 }
@@ -148,11 +152,10 @@ fn respells(recipient: Address, name: Name, earlier: [Arrival]) -> Bool {
   earlier.all(arrival => arrival.recipient.name == name) and recipient.name != name
 }
 
-fn tag_at(steps: Reached, destination: Destination) -> Text? {
-  match destination {
-    :mailbox(name) => try steps.get(:mailbox(name))
-    :remote(_) => none
-  }
+fn tag_at(steps: Reached, destination: Destination, edit tags: Tags) -> Frozen<Text>? {
+  :mailbox(name) = destination else return none
+  tag = try (try steps.get(:mailbox(name)))
+  tags.get_or_insert_by(tag, () => Frozen.of("{tag}"))
 }
 
 fn failure_of(recipient: Address, take expansion: Expansion) -> Failure {

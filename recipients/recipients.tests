@@ -207,7 +207,7 @@ fn anns_tag(rules: Rules, recipient: Str) -> Text? {
   plan = plan_message(rules, [address_of(recipient)])
   delivery = plan.deliveries.first_where(found => found.destination == :mailbox(name_of("ann")))
     else panic("the test's mail reaches ann")
-  delivery.arrivals[0].tag
+  delivery.arrivals[0].tag?.value
 }
 
 test "a tag is all that follows the known name's plus sign, spelled as a name is" {

@@ -1,7 +1,7 @@
 // expand-recipients [--message] RULES ADDRESS...
 import cli
 import io
-import recipients { Address, Expansion, Loop, Name, Plan, Rules }
+import recipients { Address, Expansion, Loop, Name, Rules }
 import system
 import recipients/rules_file
 
@@ -15,6 +15,9 @@ data Options {
 type Arguments = List<Text> where it.size > 0
 
 Options is cli.Cli { rules as "RULES", addresses as "ADDRESS" }
+
+// A plan's text can be far larger than the plan, so it's printed in pieces of about this size.
+const piece_bytes = 65_536
 
 // Each holds the message for the user.
 type Failure = bad_input(Text) | output_lost(Text)
@@ -41,25 +44,6 @@ fn describe_problems(loops: [Loop], unknown: [Name]) -> Text {
   text
 }
 
-fn describe_plan(plan: Plan) -> Text {
-  var text = ""
-  for delivery in plan.deliveries {
-    text.add("{delivery.destination}\n")
-    for arrival in delivery.arrivals {
-      text.add("  for {arrival.recipient}")
-      if arrival.tag is some(tag) { text.add(" tag {tag}") }
-      text.add("\n")
-    }
-  }
-
-  for failure in plan.failures {
-    outcome = if failure.is_partial { "partial" } else { "failed" }
-    text.add("{outcome} {failure.recipient}\n{describe_problems(failure.loops, failure.unknown)}")
-  }
-
-  text
-}
-
 fn print(text: Str) {
   io.write_stdout(text) catch e { fail Failure.output_lost("the output is incomplete: {e}") }
 }
@@ -73,8 +57,31 @@ fn run(options: Options) -> Bool {
 
 fn print_plan(rules: Rules, addresses: [Address]) -> Bool {
   plan = recipients.plan_message(rules, addresses)
-  print(describe_plan(plan))
+  var text = ""
+  for delivery in plan.deliveries {
+    text.add("{delivery.destination}\n")
+    for arrival in delivery.arrivals {
+      text.add("  for {arrival.recipient}")
+      if arrival.tag is some(tag) { text.add(" tag {tag}") }
+      text.add("\n")
+      print_if_full(edit text)
+    }
+  }
+
+  for failure in plan.failures {
+    outcome = if failure.is_partial { "partial" } else { "failed" }
+    text.add("{outcome} {failure.recipient}\n{describe_problems(failure.loops, failure.unknown)}")
+    print_if_full(edit text)
+  }
+
+  print(text)
   plan.failures.is_empty()
+}
+
+fn print_if_full(edit text: Text) {
+  if text.size < piece_bytes { return }
+  print(text)
+  text.clear()
 }
 
 fn print_expansions(rules: Rules, addresses: [Address]) -> Bool {
