@@ -126,16 +126,18 @@ pub fn expand_partial(rules: Rules, address: Address) -> Expansion {
 }
 
 fn expansion_of(rules: Rules, steps: Reached) -> Expansion {
+  loops = loops_among(rules, steps)
+  in_order = steps.keys()
   var expansion = Expansion {
-    destinations: destinations_among(steps.keys()),
-    loops: loops_among(rules, steps),
-    unknown: unknown_among(steps.keys()),
+    destinations: destinations_among(in_order),
+    loops,
+    unknown: unknown_among(in_order),
   }
 
   // Retired names are passed over, unless the mail would then vanish. That's so if it's sent
   // straight to one, or to a list that has nobody else left.
   if expansion.destinations.is_empty() and expansion.is_complete() {
-    expansion.unknown = retired_among(steps.keys())
+    expansion.unknown = retired_among(in_order)
   }
 
   expansion
@@ -340,9 +342,11 @@ fn passing_edges(rules: Rules, steps: Reached, step: Step) -> List<Int> {
     result.is_empty() == (rules.keeps_copy(step) or nexts.is_empty())
   }
 
-  if rules.keeps_copy(step) { return [] }
+  written_steps = rules.written_steps(step)
+  if step is :forward(name) and written_steps.has(:mailbox(name)) { return [] }
   var edges = List<Int>()
-  for i, written in rules.written_steps(step) {
+  edges.reserve(written_steps.size)
+  for i, written in written_steps {
     invariant every node in edges { 0 <= node < steps.size }
     invariant if is_whole {
       edges.size == i and every j, node in edges { steps.keys()[node] == nexts[j] }

@@ -293,7 +293,7 @@ fn Rules.known_name(self, name: Name, with_retired: Bool = true) -> Name? {
 }
 
 fn Rules.knows(self, name: Name, with_retired: Bool) -> Bool {
-  @names.get(name) is some(entry) and (with_retired or entry is not :retired)
+  if with_retired { @names.has(name) } else { @names.get(name) is not none | some(:retired) }
 }
 
 // Returns the steps that a rule sends mail to, or nothing for an end. A forward that names its own
@@ -321,6 +321,8 @@ internal fn Rules.written_steps(self, step: Step) -> List<Step> {
       == if @has_lapsed(next) { next_match(@targets_of(step)[i], next) } else { next }
   }
 
+  claim @keeps_copy(step) == (step is :forward(name) and result.has(:mailbox(name)))
+
   @targets_of(step).map(target => @target_match(step, target))
 }
 
@@ -336,13 +338,10 @@ internal fn own_tag(address: Address, step: Step) -> Str? {
 }
 
 // Whether a step is the forward of a mailbox that sends to itself.
-internal fn Rules.keeps_copy(self, step: Step) -> Bool {
-  claim result == any target in @targets_of(step) { @is_kept_copy(step, target) }
+internal spec fn Rules.keeps_copy(self, step: Step) -> Bool {
   claim if result and step is :forward(name) { @next_steps(step).has(:mailbox(name)) }
 
-  step is :forward(name)
-    and @targets_of(step)
-      .any(target => @target_match(step, target) is :mailbox(own) and own == name)
+  any target in @targets_of(step) { @is_kept_copy(step, target) }
 }
 
 internal fn Rules.targets_of(self, step: Step) -> [Address] {
