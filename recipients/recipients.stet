@@ -122,6 +122,8 @@ pub fn expand_partial(rules: Rules, address: Address) -> Expansion {
 
   proof kept_copies_are_reached(rules, reached_steps(rules, address))
 
+  // This makes the proof that mail never vanishes quick, and so steady in other projects.
+  proof some_line_is_given(rules, reached, expansion)
   expansion
 }
 

@@ -180,10 +180,28 @@ proof fn another_spelling_leads_there(rules: Rules, a: Address, b: Address, name
 
   claim leads_to(rules, b, name)
 
+  a_step_leads_there(rules, a, name)
+  a_step_leads_there(rules, b, name)
   steps = reached_steps(rules, a).keys()
-  if steps.find_where(step => destination_at(step)?.name() == name) is some(at) {
+  if steps.find_where(step => ends_at(step, name)) is some(at) {
     another_spelling_takes_the_step(rules, a, b, at)
   }
+}
+
+spec fn ends_at(step: Step, name: Name) -> Bool {
+  step == :mailbox(name) or (step is :remote(address) and address.name == name)
+}
+
+proof fn a_step_leads_there(rules: Rules, address: Address, name: Name) {
+  require can_expand(rules, address)
+
+  spec steps = reached_steps(rules, address).keys()
+
+  claim leads_to(rules, address, name) == any step in steps { ends_at(step, name) }
+
+  destinations = expand_partial(rules, address).destinations
+  prove are_destinations_of(steps, destinations)
+  prove leads_to(rules, address, name) == any found in destinations { found.name() == name }
 }
 
 // Only a remote address's own step has its spelling in it.

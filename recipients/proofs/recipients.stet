@@ -88,3 +88,13 @@ proof fn kept_copies_are_reached(rules: Rules, steps: Reached) {
     if step is :forward(name) and rules.keeps_copy(step) { steps.keys().has(:mailbox(name)) }
   }
 }
+
+// Mail that stops at a step gives a line there.
+proof fn some_line_is_given(rules: Rules, steps: [Step], expansion: Expansion) {
+  require are_destinations_of(steps, expansion.destinations)
+  require every step in steps { rules.can_occur(step) }
+
+  claim if any step in steps { rules.next_steps(step).is_empty() } {
+    expansion.destinations.size > 0 or any step in steps { step is :unknown(_) | :retired(_) }
+  }
+}

@@ -32,6 +32,7 @@ pub proof fn retired_targets_change_no_destination(
 
   claim leads_to(a, address, name) == leads_to(b, address, name)
 
+  they_differ_both_ways(a, b)
   if leads_to(a, address, name) { other_rules_lead_there(a, b, address, name) }
   if leads_to(b, address, name) { other_rules_lead_there(b, a, address, name) }
 }
@@ -48,14 +49,27 @@ spec fn differ_only_in_retired_targets(a: Rules, b: Rules) -> Bool {
   }
 }
 
+proof fn they_differ_both_ways(a: Rules, b: Rules) {
+  require differ_only_in_retired_targets(a, b)
+
+  claim differ_only_in_retired_targets(b, a)
+
+  prove every target: Address { a.is_retired(target.name) == b.is_retired(target.name) } by {
+    prove a.is_retired(target.name) == (a.lookup(target) is :retired(_))
+    prove b.is_retired(target.name) == (b.lookup(target) is :retired(_))
+  }
+}
+
 proof fn other_rules_lead_there(a: Rules, b: Rules, address: Address, name: Name) {
   require can_expand(a, address), can_expand(b, address)
   require differ_only_in_retired_targets(a, b), leads_to(a, address, name)
 
   claim leads_to(b, address, name)
 
+  a_step_leads_there(a, address, name)
+  a_step_leads_there(b, address, name)
   steps = reached_steps(a, address).keys()
-  if steps.find_where(step => destination_at(step)?.name() == name) is some(at) {
+  if steps.find_where(step => ends_at(step, name)) is some(at) {
     other_rules_take_the_step(a, b, address, at)
   }
 }
