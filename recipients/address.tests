@@ -172,18 +172,28 @@ table Valid         | encoded: Str          | written: Str {
 }
 
 type Form = written | decomposed | encoded
-type Spellings = List<(Valid, Form)> where 1 <= it.size <= 4
+type Spellings = List<(Valid, Form)> where 1 <= it.size <= 5
 
-test "a valid domain is its xn-- form, however each label is written" (labels: Spellings) {
-  all = labels + [(each(Valid.all), each(Form.all))]
-  spelled = all.map(((label, form)) => match form {
+fn expect_encoded(labels: [(Valid, Form)]) {
+  spelled = labels.map(((label, form)) => match form {
     :written => "{label.written}"
     :decomposed => unicode.nfd(label.written)
     :encoded => "{label.encoded}"
   })
 
-  encoded = all.map(((label, _)) => label.encoded)
+  encoded = labels.map(((label, _)) => label.encoded)
   expect name_of("ann@{spelled.join(".")}") == "ann@{encoded.join(".")}"
+}
+
+test "a valid domain is its xn-- form, however each label is written" (labels: Spellings) {
+  expect_encoded(labels)
+}
+
+test "and so is each pair of labels" {
+  spellings = Valid.all.flat_map(label => Form.all.map(form => (label, form)))
+  for first in spellings {
+    for second in spellings { expect_encoded([first, second]) }
+  }
 }
 
 // Reads a label back from its xn-- form, as in RFC 3492, section 6.2.
