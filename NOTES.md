@@ -62,8 +62,8 @@ None.
   in its `xn--` form. A domain that has no such form is refused.
 - A joiner (U+200C or U+200D) is accepted in a domain only where IDNA 2008 allows it, and it then
   makes a different domain, as in DNS. Before the `@` it's always refused.
-- IDNA's rule on right-to-left text is applied to each label by itself, and a label that's already in
-  its `xn--` form is taken as it is. So a few domains that IDNA 2008 rules out are accepted.
+- IDNA's rule on right-to-left text is applied to each label by itself, and a label that's already
+  in its `xn--` form is taken as it is. So a few domains that IDNA 2008 rules out are accepted.
 - A domain may be an IP address in brackets: four numbers with no leading zeros, or `IPv6:` and an
   IPv6 address. Anything else in brackets is refused. All spellings of one IPv6 address are one
   domain, but `[IPv6:::ffff:192.0.2.1]` isn't `[192.0.2.1]`. Hosting both takes two `domain` lines.

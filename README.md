@@ -92,8 +92,8 @@ fn deliver(rules: recipients.Rules, addresses: [Address]) {
 - A failure also has the recipient's `loops` and `unknown` names.
 - An arrival's `recipient` and `tag` are `Frozen`, so that a plan has one copy of each. To compare
   one, use its `.value`.
-- **Limit a message's recipients** before you plan it, as SMTP allows (RFC 5321 asks for 100). A plan
-  grows with recipients times destinations, and each tag on a list's name is another recipient.
+- **Limit a message's recipients** before you plan it. A plan grows with recipients times
+  destinations, and each tag on a list's name is another recipient.
 - **The sender chooses a tag,** and it can have `/` and `..` in it. Check it before you use it as a
   folder's name.
 
@@ -125,9 +125,12 @@ For the address given, and again for each target of a rule, the first of these d
 4. The domain's **catchall** takes it.
 5. It's **unknown**.
 
+A forward or catchall whose targets are all [retired](#retired-names) doesn't count.
+
 Addresses are compared without regard to case. A domain that's valid in IDNA 2008, as of Unicode 17,
-is the same domain as its `xn--` form, so `ann@bücher.example` is `ann@xn--bcher-kva.example`. It has
-to be written in that form only if the address would otherwise have more than 254 bytes in UTF-8.
+is the same domain as its `xn--` form, so `ann@bücher.example` is `ann@xn--bcher-kva.example`. It
+has to be written in that form only if the address would otherwise have more than 254 bytes in
+UTF-8.
 
 A mailbox whose forward names it, with or without a tag, **keeps a copy**: it gets local delivery.
 A circle of rules on which nobody keeps a copy is a **loop**, even if some mail also leaves it. Of
@@ -149,21 +152,21 @@ The lists that name her needn't change.
 - Mail sent straight to her is **unknown**, even where there's a catchall. It's shown tag and all,
   as in `unknown cy+news@example.com`, and a plan lists that recipient as `failed`.
 - An alias, forward or catchall **passes over** her. That target gives no line and is no failure.
-- A forward or catchall whose targets are all retired has **lapsed**, and acts as if its line weren't
-  there. With `forward bob -> cy`, Bob gets his own mail. With `catchall -> cy`, a name that nobody
-  has is unknown.
+- A forward or catchall whose targets are all retired has **lapsed**, and acts as if its line
+  weren't there. With `forward bob -> cy`, Bob gets his own mail. With `catchall -> cy`, a name that
+  nobody has is unknown.
 - An alias never lapses. **Mail that leads only to retired names fails,** since it would otherwise
   vanish. With `alias sales -> cy`, mail for `sales` gives `unknown cy@example.com`. That's only for
   an address that would give no other line.
 - The longest name wins, as usual. `retired ann+shop@example.com` stops `ann+shop` and
   `ann+shop+sale`, while Ann gets the rest of her mail. A mailbox `cy+work` still gets its own.
-- In a mailbox's own forward, a target that would be that mailbox without the `retired` lines doesn't
-  count as retired. So `forward ann -> ann+shop, bob` still keeps Ann's copy, tagged `shop`.
+- In a mailbox's own forward, a target that would be that mailbox without the `retired` lines
+  doesn't count as retired. So `forward ann -> ann+shop, bob` still keeps Ann's copy, tagged `shop`.
 
 **A forward or catchall to an alias still applies, even if all of the alias's targets are retired.**
-With `forward bob -> sales` and `alias sales -> cy`, Bob gets nothing, and a list that reaches him and
-somebody else reports no problem. `catchall -> sales` hides a misspelled name on a list in the same
-way. So when you retire an alias's last target, retire the alias too.
+With `forward bob -> sales` and `alias sales -> cy`, Bob gets nothing, and a list that reaches him
+and somebody else reports no problem. `catchall -> sales` hides a misspelled name on a list in the
+same way. So when you retire an alias's last target, replace the alias with a `retired` line too.
 
 ## A message's plan
 
@@ -231,8 +234,8 @@ Proved about a message:
   that's carried along never changes who gets it.
 - A recipient is listed under a destination exactly when it leads there. It's listed once, as it was
   first spelled.
-- If a recipient at a hosted domain leads to a remote address, the plan spells that address as one of
-  the rules' targets does, whatever other recipients the sender adds.
+- If a recipient at a hosted domain leads to a remote address, the plan spells that address as one
+  of the rules' targets does, whatever other recipients the sender adds.
 - The failures are just the recipients that meet a loop or an unknown name, each with the ones that
   it would meet alone. A failure is `partial` if it reaches a destination, and `failed` if not.
 - Each recipient is either under a destination or `failed`, and never both. A `partial` one is under
