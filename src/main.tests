@@ -644,3 +644,188 @@ test "a plan is never held as one text, whichever of its parts is long"
   sizes = Stdout.write_unbuffered.calls.map(call => call.args.data.size)
   expect sizes.sum() > 500_000 and sizes.all(size => size < 100_000)
 }
+
+test "a forward that returns through an alias is a loop, as a catchall to itself is"
+    with scenarios {
+  file = """
+    domain x.test
+    domain y.test
+    mailbox ann@x.test
+    mailbox bob@x.test
+    forward ann@x.test -> team@x.test
+    alias team@x.test -> ann@x.test, bob@x.test
+    catchall y.test -> lost@y.test
+    """
+  output = """
+    ann@x.test
+      mailbox bob@x.test
+      loop forward ann@x.test -> alias team@x.test -> forward ann@x.test
+    team@x.test
+      mailbox bob@x.test
+      loop alias team@x.test -> forward ann@x.test -> alias team@x.test
+    who@y.test
+      loop catchall y.test -> catchall y.test
+    """
+  expect_output(file, "rules ann@x.test team@x.test who@y.test", 1, output)
+}
+
+test "lapsed rules hide no loop or unknown name, and lose no tag" with scenarios {
+  file = """
+    domain x.test
+    mailbox ann@x.test
+    mailbox bob@x.test
+    retired cy@x.test
+    forward bob@x.test -> cy@x.test
+    catchall x.test -> cy+stray@x.test
+    alias dev@x.test -> bob+dev@x.test, gone@x.test, team@x.test, ann@x.test
+    alias team@x.test -> dev@x.test, typo+a@x.test, bob+team@x.test
+    """
+  plan = """
+    mailbox bob@x.test
+      for team+news@x.test tag team
+      for dev@x.test tag dev
+    mailbox ann@x.test
+      for team+news@x.test tag news
+      for dev@x.test
+    partial team+news@x.test
+      loop alias team@x.test -> alias dev@x.test -> alias team@x.test
+      unknown typo+a@x.test
+      unknown gone@x.test
+    partial dev@x.test
+      loop alias dev@x.test -> alias team@x.test -> alias dev@x.test
+      unknown gone@x.test
+      unknown typo+a@x.test
+    """
+  expect_plan(file, ["team+news@x.test", "dev@x.test"], 1, plan)
+}
+
+test "a circle on which a copy is kept under a retired tag isn't a loop" with scenarios {
+  file = """
+    domain x.test
+    mailbox ann@x.test
+    mailbox bob@x.test
+    retired ann+shop@x.test
+    forward ann@x.test -> bob@x.test, ann+shop@x.test
+    forward bob@x.test -> ann@x.test, bob@far.test
+    """
+  plan = """
+    remote bob@far.test
+      for bob+news@x.test
+      for ann@x.test
+    mailbox ann@x.test
+      for bob+news@x.test tag shop
+      for ann@x.test tag shop
+    """
+  expect_plan(file, ["bob+news@x.test", "ann@x.test"], 0, plan)
+}
+
+test "a second forward is refused, even if the first has lapsed" with scenarios {
+  file = """
+    domain x.test
+    retired cy@x.test
+    mailbox bob@x.test
+    forward bob@x.test -> cy@x.test
+
+    forward Bob@x.test -> bob@far.test
+    """
+  scenarios.run(main, autostart: false, files: [("rules", file)], () => {
+    expect run_command("rules bob@x.test") == refusal("line 6: bob@x.test already has a forward")
+  })
+}
+
+test "an untidy file is read, and a star in it is an ordinary name" with scenarios {
+  lines = [
+    "\u{feff}# The office",
+    "alias *@x.test -> ann@x.test bob@far.test,cy@far.test # not a catchall",
+    "",
+    "\tmailbox Ann@X.test",
+    "domain x.test",
+    "domain X.TEST",
+    "mailbox ann@x.test",
+  ]
+
+  output = """
+    *@x.test
+      mailbox ann@x.test
+      remote bob@far.test
+      remote cy@far.test
+    dee@x.test
+      unknown dee@x.test
+    Ann+x@sub.x.test
+      remote Ann+x@sub.x.test
+    """
+  expect_output(lines.join("\r\n"), "rules *@x.test dee@x.test Ann+x@sub.x.test", 1, output)
+}
+
+test "an IP address is hosted in any spelling, but IPv4 isn't its IPv6 form" with scenarios {
+  file = """
+    domain [192.0.2.1]
+    domain [IPv6:2001:DB8::1]
+    mailbox ann@[192.0.2.1]
+    mailbox ann@[IPv6:2001:db8::0001]
+    """
+  output = """
+    Ann+x@[192.0.2.1]
+      mailbox ann@[192.0.2.1]
+    ann@[ipv6:2001:db8:0:0:0:0:0:1]
+      mailbox ann@[ipv6:2001:db8::1]
+    ann@[IPv6:::ffff:192.0.2.1]
+      remote ann@[IPv6:::ffff:192.0.2.1]
+    """
+  expect_output(
+    file,
+    "rules Ann+x@[192.0.2.1] ann@[ipv6:2001:db8:0:0:0:0:0:1] ann@[IPv6:::ffff:192.0.2.1]",
+    0,
+    output,
+  )
+}
+
+test "a catchall takes a misspelled target and a near spelling, but no other case" with scenarios {
+  file = """
+    domain x.test
+    mailbox josé@x.test
+    mailbox straße@x.test
+    mailbox ann@x.test
+    mailbox boss@x.test
+    forward ann@x.test -> anm@x.test, ann@home.test
+    catchall x.test -> boss@x.test
+    """
+  plan = """
+    mailbox josé@x.test
+      for JOSE\u{301}+CAFÉ@x.test tag café
+    mailbox straße@x.test
+      for STRAßE@x.test
+    mailbox boss@x.test
+      for STRASSE@x.test
+      for ann+bills@x.test tag bills
+    remote ann@home.test
+      for ann+bills@x.test
+    """
+  expect_plan(
+    file,
+    [
+      "JOSE\u{301}+CAFÉ@x.test",
+      "josé+café@x.test",
+      "STRAßE@x.test",
+      "STRASSE@x.test",
+      "ann+bills@x.test",
+    ],
+    0,
+    plan,
+  )
+}
+
+test "an empty rules file makes every address remote" with scenarios {
+  plan = """
+    remote Ann+x@x.test
+      for Ann+x@x.test
+    remote sam@xn--embcd.BÜCHER.test
+      for sam@xn--embcd.BÜCHER.test
+    """
+  expect_plan(
+    "",
+    ["Ann+x@x.test", "sam@xn--embcd.BÜCHER.test", "sam@۱۲۳.xn--bcher-kva.test"],
+    0,
+    plan,
+  )
+}
