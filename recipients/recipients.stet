@@ -7,7 +7,7 @@ must not panic
 
 part loops, message, walk
 part specs/expansion, specs/message
-part proofs/message, proofs/recipients, proofs/retired
+part proofs/expansion, proofs/loops, proofs/message, proofs/retired, proofs/spelling
 
 import ./address as addresses
 import ./circles

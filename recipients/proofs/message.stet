@@ -114,38 +114,11 @@ pub proof fn a_sender_cannot_respell_a_target(
   }
 }
 
-// A remote destination is a rule's target, unless it's the recipient itself.
-proof fn a_remote_destination_is_a_target(rules: Rules, recipient: Address, address: Address) {
-  require can_expand(rules, recipient), reaches(rules, recipient, :remote(address))
-
-  claim rules.lookup(recipient) == :remote(address)
-    or any step: Step { rules.targets_of(step).has(address) }
-
-  prove expand_partial(rules, recipient).destinations.has(:remote(address))
-
-  steps = reached_steps(rules, recipient).keys()
-  prove steps.has(:remote(address))
-  if steps.first_where(step => rules.next_steps(step).has(:remote(address))) is some(step)
-      and rules.next_steps(step).find(:remote(address)) is some(i) {
-    prove rules.targets_of(step)[i] == address
-  }
-}
-
-// Whether these calls return, which only running out of memory can stop. The plainer `returns _`
-// makes `stet add` warn each of our users that its meaning has changed.
+// Like `can_expand`, for all the calls that a plan makes.
 spec fn fits_in_memory(rules: Rules, recipients: [Address]) -> Bool {
   not (if plan_message(rules, recipients) returns _plan { false })
     and not (if without_repeats(recipients) returns _counted { false })
     and every recipient in recipients { can_expand(rules, recipient) }
-}
-
-spec fn can_expand(rules: Rules, address: Address) -> Bool {
-  not (if expand_partial(rules, address) returns _expansion { false })
-}
-
-// Whether a delivery lists a recipient, in any spelling.
-spec fn is_under(delivery: Delivery, recipient: Address) -> Bool {
-  any listed in recipients_of(delivery) { listed.name == recipient.name }
 }
 
 proof fn has_a_delivery(rules: Rules, recipients: [Address], recipient: Address, name: Name) {
@@ -160,109 +133,6 @@ proof fn has_a_delivery(rules: Rules, recipients: [Address], recipient: Address,
     spelling_is_ignored(rules, recipient, first, name)
     prove any found in expand_partial(rules, first).destinations { found.name() == name }
   }
-}
-
-// Nothing is lost by leaving out a repeat, since two spellings of one address go to the same
-// places.
-proof fn spelling_is_ignored(rules: Rules, a: Address, b: Address, name: Name) {
-  require can_expand(rules, a), can_expand(rules, b)
-  require a.name == b.name
-
-  claim leads_to(rules, a, name) == leads_to(rules, b, name)
-
-  if leads_to(rules, a, name) { another_spelling_leads_there(rules, a, b, name) }
-  if leads_to(rules, b, name) { another_spelling_leads_there(rules, b, a, name) }
-}
-
-proof fn another_spelling_leads_there(rules: Rules, a: Address, b: Address, name: Name) {
-  require can_expand(rules, a), can_expand(rules, b)
-  require a.name == b.name, leads_to(rules, a, name)
-
-  claim leads_to(rules, b, name)
-
-  a_step_leads_there(rules, a, name)
-  a_step_leads_there(rules, b, name)
-  steps = reached_steps(rules, a).keys()
-  if steps.find_where(step => ends_at(step, name)) is some(at) {
-    another_spelling_takes_the_step(rules, a, b, at)
-  }
-}
-
-spec fn ends_at(step: Step, name: Name) -> Bool {
-  step == :mailbox(name) or (step is :remote(address) and address.name == name)
-}
-
-proof fn a_step_leads_there(rules: Rules, address: Address, name: Name) {
-  require can_expand(rules, address)
-
-  spec steps = reached_steps(rules, address).keys()
-
-  claim leads_to(rules, address, name) == any step in steps { ends_at(step, name) }
-
-  destinations = expand_partial(rules, address).destinations
-  prove are_destinations_of(steps, destinations)
-  prove leads_to(rules, address, name) == any found in destinations { found.name() == name }
-}
-
-// Only a remote address's own step has its spelling in it.
-proof fn another_spelling_takes_the_step(rules: Rules, a: Address, b: Address, at: Int) {
-  require can_expand(rules, a), can_expand(rules, b)
-  require a.name == b.name, 0 <= at < reached_steps(rules, a).size
-
-  spec steps = reached_steps(rules, a).keys()
-
-  claim reached_steps(rules, b).has(
-    if steps[at] == :remote(a) and rules.lookup(a) == :remote(a) { :remote(b) } else { steps[at] }
-  )
-
-  decreases at
-
-  prove rules.lookup(a) == rules.lookup(b)
-    or (rules.lookup(a) == :remote(a) and rules.lookup(b) == :remote(b))
-  if steps[..at].find_where(step => rules.next_steps(step).has(steps[at])) is some(earlier) {
-    another_spelling_takes_the_step(rules, a, b, earlier)
-  }
-}
-
-spec fn recipients_under(deliveries: Map<Name, Delivery>, name: Name) -> [Address] {
-  if deliveries.get(name) is some(delivery) { recipients_of(delivery) } else { [] }
-}
-
-spec fn keeps_spelling(deliveries: Map<Name, Delivery>, name: Name, recipient: Address) -> Bool {
-  deliveries.has(name) and not respells(recipient, name, deliveries[name].arrivals)
-}
-
-// Whether `after` is `before` with a recipient added last under each of `destinations`.
-spec fn adds_recipient(
-  before: Map<Name, Delivery>,
-  after: Map<Name, Delivery>,
-  recipient: Address,
-  destinations: [Destination],
-) -> Bool {
-  every name: Name {
-    if any found in destinations { found.name() == name } {
-      after.has(name)
-        and recipients_under(after, name) == recipients_under(before, name) + [recipient]
-        and if keeps_spelling(before, name, recipient) {
-          after[name].destination == before[name].destination
-        } else {
-          after[name].destination.name() == name and destinations.has(after[name].destination)
-        }
-    } else {
-      after.get(name) == before.get(name)
-    }
-  }
-}
-
-// Whether `deliveries` are right for the recipients that are done.
-spec fn are_deliveries_of(rules: Rules, done: [Address], deliveries: Map<Name, Delivery>) -> Bool {
-  (every name, delivery in deliveries {
-    delivery.destination.name() == name and is_spelled_right(rules, delivery)
-  })
-    and every name: Name {
-      recipients_under(deliveries, name)
-        == done.filter(recipient => leads_to(rules, recipient, name))
-    }
 }
 
 proof fn one_more_recipient(

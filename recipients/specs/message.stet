@@ -28,3 +28,49 @@ spec fn is_as_alone(rules: Rules, failure: Failure) -> Bool {
     and failure.unknown == alone.unknown
     and failure.is_partial == (alone.destinations.size > 0)
 }
+
+// Whether a delivery lists a recipient, in any spelling.
+spec fn is_under(delivery: Delivery, recipient: Address) -> Bool {
+  any listed in recipients_of(delivery) { listed.name == recipient.name }
+}
+
+spec fn recipients_under(deliveries: Map<Name, Delivery>, name: Name) -> [Address] {
+  if deliveries.get(name) is some(delivery) { recipients_of(delivery) } else { [] }
+}
+
+spec fn keeps_spelling(deliveries: Map<Name, Delivery>, name: Name, recipient: Address) -> Bool {
+  deliveries.has(name) and not respells(recipient, name, deliveries[name].arrivals)
+}
+
+// Whether `after` is `before` with a recipient added last under each of `destinations`.
+spec fn adds_recipient(
+  before: Map<Name, Delivery>,
+  after: Map<Name, Delivery>,
+  recipient: Address,
+  destinations: [Destination],
+) -> Bool {
+  every name: Name {
+    if any found in destinations { found.name() == name } {
+      after.has(name)
+        and recipients_under(after, name) == recipients_under(before, name) + [recipient]
+        and if keeps_spelling(before, name, recipient) {
+          after[name].destination == before[name].destination
+        } else {
+          after[name].destination.name() == name and destinations.has(after[name].destination)
+        }
+    } else {
+      after.get(name) == before.get(name)
+    }
+  }
+}
+
+// Whether `deliveries` are right for the recipients that are done.
+spec fn are_deliveries_of(rules: Rules, done: [Address], deliveries: Map<Name, Delivery>) -> Bool {
+  (every name, delivery in deliveries {
+    delivery.destination.name() == name and is_spelled_right(rules, delivery)
+  })
+    and every name: Name {
+      recipients_under(deliveries, name)
+        == done.filter(recipient => leads_to(rules, recipient, name))
+    }
+}

@@ -80,21 +80,3 @@ proof fn meets_a_circle(edges: List<List<Int>>, found: [List<Int>], nodes: List<
 
   claim any node in nodes { circles.is_listed(found, node) }
 }
-
-proof fn kept_copies_are_reached(rules: Rules, steps: Reached) {
-  require is_whole_walk(rules, steps)
-
-  claim every step in steps.keys() {
-    if step is :forward(name) and rules.keeps_copy(step) { steps.keys().has(:mailbox(name)) }
-  }
-}
-
-// Mail that stops at a step gives a line there.
-proof fn some_line_is_given(rules: Rules, steps: [Step], expansion: Expansion) {
-  require are_destinations_of(steps, expansion.destinations)
-  require every step in steps { rules.can_occur(step) }
-
-  claim if any step in steps { rules.next_steps(step).is_empty() } {
-    expansion.destinations.size > 0 or any step in steps { step is :unknown(_) | :retired(_) }
-  }
-}

@@ -1,0 +1,59 @@
+// Ties an address's expansion to the steps that its mail reaches.
+part of recipients
+
+// Whether this call returns, which only running out of memory can stop. The plainer `returns _`
+// makes `stet add` warn each of our users that its meaning has changed.
+spec fn can_expand(rules: Rules, address: Address) -> Bool {
+  not (if expand_partial(rules, address) returns _expansion { false })
+}
+
+spec fn ends_at(step: Step, name: Name) -> Bool {
+  step == :mailbox(name) or (step is :remote(address) and address.name == name)
+}
+
+proof fn a_step_leads_there(rules: Rules, address: Address, name: Name) {
+  require can_expand(rules, address)
+
+  spec steps = reached_steps(rules, address).keys()
+
+  claim leads_to(rules, address, name) == any step in steps { ends_at(step, name) }
+
+  destinations = expand_partial(rules, address).destinations
+  prove are_destinations_of(steps, destinations)
+  prove leads_to(rules, address, name) == any found in destinations { found.name() == name }
+}
+
+// A remote destination is a rule's target, unless it's the recipient itself.
+proof fn a_remote_destination_is_a_target(rules: Rules, recipient: Address, address: Address) {
+  require can_expand(rules, recipient), reaches(rules, recipient, :remote(address))
+
+  claim rules.lookup(recipient) == :remote(address)
+    or any step: Step { rules.targets_of(step).has(address) }
+
+  prove expand_partial(rules, recipient).destinations.has(:remote(address))
+
+  steps = reached_steps(rules, recipient).keys()
+  prove steps.has(:remote(address))
+  if steps.first_where(step => rules.next_steps(step).has(:remote(address))) is some(step)
+      and rules.next_steps(step).find(:remote(address)) is some(i) {
+    prove rules.targets_of(step)[i] == address
+  }
+}
+
+proof fn kept_copies_are_reached(rules: Rules, steps: Reached) {
+  require is_whole_walk(rules, steps)
+
+  claim every step in steps.keys() {
+    if step is :forward(name) and rules.keeps_copy(step) { steps.keys().has(:mailbox(name)) }
+  }
+}
+
+// Mail that stops at a step gives a line there.
+proof fn some_line_is_given(rules: Rules, steps: [Step], expansion: Expansion) {
+  require are_destinations_of(steps, expansion.destinations)
+  require every step in steps { rules.can_occur(step) }
+
+  claim if any step in steps { rules.next_steps(step).is_empty() } {
+    expansion.destinations.size > 0 or any step in steps { step is :unknown(_) | :retired(_) }
+  }
+}
