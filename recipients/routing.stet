@@ -115,40 +115,53 @@ fn Rules.target_match(self, step: Step, target: Address) -> Step {
 
   claim if is_target { (result is :retired(_)) == @passes_over(step, target) }
 
-  next = @first_match(target)
-  :forward(name) = step else return next
-  is_kept =
-    next == step or (next is :retired(_) and @known_name(target.name, with_retired: false) == name)
-  if is_kept { :mailbox(name) } else { next }
+  if step is :forward(owner) and @is_own_address(owner, target.name) { return :mailbox(owner) }
+  @first_match(target)
 }
 
 // Returns the longest known name that `name` is, or adds a tag to. Each plus sign is tried, since
 // a known name such as c++ may have some of its own.
-fn Rules.known_name(self, name: Name, with_retired: Bool = true) -> Name? {
+fn Rules.known_name(self, name: Name) -> Name? {
   claim match result {
-    some(known) => @is_longest_known(name, known, with_retired)
-    none => every known, _ in @names {
-      not (@knows(known, with_retired) and is_meant_for(name, known))
-    }
+    some(known) => @is_best_match(name, known)
+    none => every known, _ in @names { not is_meant_for(name, known) }
   }
 
-  if @knows(name, with_retired) { return name }
+  if @names.has(name) { return name }
   for at in reverse 0..name.local.size {
     invariant every known, _ in @names {
-      if @knows(known, with_retired) and is_meant_for(name, known) { known.local.size < at }
+      if is_meant_for(name, known) { known.local.size < at }
     }
 
     if name.local[at] == '+' {
       untagged = name.before_plus(at)
-      if @knows(untagged, with_retired) { return untagged }
+      if @names.has(untagged) { return untagged }
     }
   }
 
   none
 }
 
-fn Rules.knows(self, name: Name, with_retired: Bool) -> Bool {
-  if with_retired { @names.has(name) } else { @names.get(name) is not none | some(:retired) }
+// Whether a target of `owner`'s forward keeps a copy. It does if it's `owner`, with or without a
+// tag, and no longer mailbox or alias takes it. Retiring that tag makes no difference.
+fn Rules.is_own_address(self, owner: Name, target: Name) -> Bool {
+  claim if @has(:mailbox(owner)) { result == @is_best_match_in_use(target, owner) }
+
+  if target.domain != owner.domain or not target.local.starts_with(owner.local) { return false }
+  plus = owner.local.size
+  if target.local.size == plus { return true }
+  if target.local[plus] != '+' or @is_in_use(target) { return false }
+  for at in plus + 1..target.local.size {
+    invariant every known, _ in @names {
+      if @has_mailbox_or_alias(known) and is_meant_for(target, known) {
+        not (plus < known.local.size < at)
+      }
+    }
+
+    if target.local[at] == '+' and @is_in_use(target.before_plus(at)) { return false }
+  }
+
+  true
 }
 
 // Like `next_steps`, but leaves in the rules that have lapsed. Telling that one has can take a look

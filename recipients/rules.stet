@@ -103,10 +103,7 @@ pub fn Rules.add_retired(edit self, name: Name) fails Refusal {
   claim if succeeds { @adds_only(:retired(name), old self) }
 
   @check_hosted(name.domain)
-  if @names.get(name) is some(:mailbox | :forward(_) | :alias(_)) {
-    fail Refusal.still_in_use(name)
-  }
-
+  if @is_in_use(name) { fail Refusal.still_in_use(name) }
   @names[name] = :retired
 }
 
@@ -116,4 +113,8 @@ fn Rules.check_hosted(self, domain: Domain) {
 
 fn checked_targets(targets: [Address]) -> Targets {
   Targets.of(copy targets) else fail Refusal.no_targets
+}
+
+fn Rules.is_in_use(self, name: Name) -> Bool {
+  @names.get(name) is some(:mailbox | :forward(_) | :alias(_))
 }

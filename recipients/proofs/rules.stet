@@ -82,7 +82,9 @@ pub proof fn retiring_a_name_stops_no_kept_copy(
 
   claim after.lookup(address) == forward and after.keeps_copy(forward)
 
-  prove every name: Name { before.knows(name, false) == after.knows(name, false) } by {
+  prove every name: Name {
+    before.has_mailbox_or_alias(name) == after.has_mailbox_or_alias(name)
+  } by {
     same_name_in_use(before, after, retired, name)
   }
 
@@ -97,7 +99,7 @@ pub proof fn retiring_a_name_stops_no_kept_copy(
 proof fn same_name_in_use(before: Rules, after: Rules, retired: Name, name: Name) {
   require after.adds_only(:retired(retired), before)
 
-  claim before.knows(name, false) == after.knows(name, false)
+  claim before.has_mailbox_or_alias(name) == after.has_mailbox_or_alias(name)
 
   prove before.has(:mailbox(name)) == after.has(:mailbox(name))
 
@@ -138,30 +140,28 @@ pub proof fn the_order_of_rules_is_ignored(a: Rules, b: Rules, address: Address,
 
   prove a.has(:domain(address.name.domain)) == b.has(:domain(address.name.domain))
 
-  same_known_name(a, b, address.name, true)
+  same_known_name(a, b, address.name)
 
   first = a.first_match(address)
   prove first == b.first_match(address) and a.targets_of(first) == b.targets_of(first)
   prove every target in a.targets_of(first) {
     a.target_match(first, target) == b.target_match(first, target)
   } by {
-    same_known_name(a, b, target.name, true)
-    same_known_name(a, b, target.name, false)
+    same_known_name(a, b, target.name)
+    prove a.is_kept_copy(first, target) == b.is_kept_copy(first, target)
     prove a.has(:domain(target.name.domain)) == b.has(:domain(target.name.domain))
   }
 
   prove a.has_lapsed(first) == b.has_lapsed(first)
 }
 
-proof fn same_known_name(a: Rules, b: Rules, name: Name, with_retired: Bool) {
+proof fn same_known_name(a: Rules, b: Rules, name: Name) {
   require every known: Name { a.names.get(known) == b.names.get(known) }
 
-  claim a.known_name(name, with_retired) == b.known_name(name, with_retired)
+  claim a.known_name(name) == b.known_name(name)
 
-  prove every known: Name { a.knows(known, with_retired) == b.knows(known, with_retired) }
-
-  if a.known_name(name, with_retired) is some(known) { prove b.names.has(known) }
-  if b.known_name(name, with_retired) is some(known) { prove a.names.has(known) }
+  if a.known_name(name) is some(known) { prove b.names.has(known) }
+  if b.known_name(name) is some(known) { prove a.names.has(known) }
 }
 
 proof fn same_entry(a: Rules, b: Rules, name: Name) {

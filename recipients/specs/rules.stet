@@ -24,16 +24,24 @@ spec fn is_meant_for(name: Name, known: Name) -> Bool {
     and (name.local == known.local or (known.local.bytes + ['+']).is_prefix_of(name.local.bytes))
 }
 
+// Whether `best` is the longest known name that `name` is meant for.
 spec fn Rules.is_best_match(self, name: Name, best: Name) -> Bool {
-  @is_longest_known(name, best, with_retired: true)
+  @names.has(best) and is_meant_for(name, best) and every known, _ in @names {
+    if is_meant_for(name, known) { known.local.size <= best.local.size }
+  }
 }
 
-spec fn Rules.is_longest_known(self, name: Name, best: Name, with_retired: Bool) -> Bool {
-  @knows(best, with_retired) and is_meant_for(name, best) and every known, _ in @names {
-    if @knows(known, with_retired) and is_meant_for(name, known) {
+// Whether `best` would be the best match for `name` if no name were retired.
+spec fn Rules.is_best_match_in_use(self, name: Name, best: Name) -> Bool {
+  @has_mailbox_or_alias(best) and is_meant_for(name, best) and every known, _ in @names {
+    if @has_mailbox_or_alias(known) and is_meant_for(name, known) {
       known.local.size <= best.local.size
     }
   }
+}
+
+spec fn Rules.has_mailbox_or_alias(self, name: Name) -> Bool {
+  @names.get(name) is not none | some(:retired)
 }
 
 // Whether the longest known name that `name` is meant for is a retired one.
@@ -46,7 +54,7 @@ internal spec fn Rules.is_retired(self, name: Name) -> Bool {
 internal spec fn Rules.is_kept_copy(self, step: Step, target: Address) -> Bool {
   step is :forward(name)
     and @names.get(name) is some(:forward(_))
-    and @is_longest_known(target.name, name, with_retired: false)
+    and @is_best_match_in_use(target.name, name)
 }
 
 // Whether a step is the forward of a mailbox that sends to itself.
