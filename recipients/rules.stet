@@ -1,5 +1,5 @@
 // Stores the administrator's rules, and refuses one that doesn't fit with the others.
-part refusal, routing, specs/rules, proofs/rules
+part matching, refusal, routing, specs/rules, proofs/rules
 
 import ./address { Address, Domain, Name }
 
@@ -117,4 +117,27 @@ fn checked_targets(targets: [Address]) -> Targets {
 
 fn Rules.is_in_use(self, name: Name) -> Bool {
   @names.get(name) is some(:mailbox | :forward(_) | :alias(_))
+}
+
+internal fn Rules.targets_of(self, step: Step) -> [Address] {
+  from self
+
+  // The claims about expansion call this too, so it's tied to the rules that were accepted.
+  claim every targets: List<Address> {
+    (targets.size > 0 and result == targets) == match step {
+      :alias(name) => @has(:alias(name, targets))
+      :forward(name) => @has(:forward(name, targets))
+      :catchall(domain) => @has(:catchall(domain, targets))
+      :mailbox(_) | :remote(_) | :unknown(_) | :retired(_) => false
+    }
+  }
+
+  match step {
+    :alias(name) => if @names.get(name) is some(:alias(targets)) { return targets }
+    :forward(name) => if @names.get(name) is some(:forward(targets)) { return targets }
+    :catchall(domain) => if @catchalls.get(domain) is some(targets) { return targets }
+    :mailbox(_) | :remote(_) | :unknown(_) | :retired(_) => {}
+  }
+
+  []
 }

@@ -92,7 +92,7 @@ pub proof fn retiring_a_name_stops_no_kept_copy(
       and targets.first_where(target => before.is_kept_copy(forward, target)) is some(target) {
     prove after.has(:forward(address.name, targets))
     prove after.targets_of(forward).has(target) and after.is_kept_copy(forward, target)
-    prove after.first_match(address) == forward and not after.has_lapsed(forward)
+    prove after.match_as_written(address) == forward and not after.has_lapsed(forward)
   }
 }
 
@@ -142,8 +142,8 @@ pub proof fn the_order_of_rules_is_ignored(a: Rules, b: Rules, address: Address,
 
   same_known_name(a, b, address.name)
 
-  first = a.first_match(address)
-  prove first == b.first_match(address) and a.targets_of(first) == b.targets_of(first)
+  first = a.match_as_written(address)
+  prove first == b.match_as_written(address) and a.targets_of(first) == b.targets_of(first)
   prove every target in a.targets_of(first) {
     a.target_match(first, target) == b.target_match(first, target)
   } by {
