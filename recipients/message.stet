@@ -54,11 +54,11 @@ pub fn plan_message(rules: Rules, recipients: [Address]) -> Plan {
       == counted[..at].filter(done => has_problem(rules, done))
     invariant every failure in failures { is_as_alone(rules, failure) }
 
-    steps = reached_steps(rules, recipient)
-    expansion = expansion_of(rules, steps)
+    walk = walk_from(rules, recipient)
+    expansion = expansion_of(walk)
     prove expansion == expand_partial(rules, recipient)
     spec before = deliveries
-    add_arrivals(edit deliveries, edit tags, recipient, expansion.destinations, steps)
+    add_arrivals(edit deliveries, edit tags, recipient, expansion.destinations, walk.steps)
     proof one_more_recipient(rules, counted, at, before, deliveries)
     if not expansion.is_complete() { failures.push(failure_of(recipient, expansion)) }
   }

@@ -73,7 +73,7 @@ pub fn expand(rules: Rules, address: Address) -> List<Destination> fails Incompl
 
 // Like `expand`, but returns what went wrong beside the destinations that can still be reached.
 pub fn expand_partial(rules: Rules, address: Address) -> Expansion {
-  spec reached = reached_steps(rules, address).keys()
+  spec reached = walk_from(rules, address).steps.keys()
 
   // Everyone that the rules lead to gets the message, nobody else does, and nobody gets it twice.
   claim are_destinations_of(reached, result.destinations)
@@ -105,21 +105,21 @@ pub fn expand_partial(rules: Rules, address: Address) -> Expansion {
   claim never panics
   claim terminates
 
-  expansion = expansion_of(rules, reached_steps(rules, address))
+  expansion = expansion_of(walk_from(rules, address))
   prove every step in reached {
     if step is :mailbox(name) { expansion.destinations.has(:mailbox(name)) }
   }
 
-  proof kept_copies_are_reached(rules, reached_steps(rules, address))
+  proof kept_copies_are_reached(walk_from(rules, address))
 
   // This makes the proof that mail never vanishes quick, and so steady in other projects.
   proof some_line_is_given(rules, reached, expansion)
   expansion
 }
 
-fn expansion_of(rules: Rules, steps: Reached) -> Expansion {
-  loops = loops_among(rules, steps)
-  in_order = steps.keys()
+fn expansion_of(walk: Walk) -> Expansion {
+  loops = walk.loops()
+  in_order = walk.steps.keys()
   var expansion = Expansion {
     destinations: destinations_among(in_order),
     loops,

@@ -1,4 +1,5 @@
-// Which rule applies to an address, and where a rule's targets go.
+// Says where an address, or each target of a rule, goes next. This is the only code that knows that
+// a rule can lapse.
 part of rules
 
 // A place that mail can be on its way. The first three are rules, and the others are ends.
@@ -50,55 +51,80 @@ pub fn Rules.lookup(self, address: Address) -> Step {
     else => first
   }
 
-  step = @match_as_written(address)
-  if @has_lapsed(step) { next_match(address, step) } else { step }
+  unless_lapsed(@match_as_written(address), address, rule => @has_only_retired_targets(rule))
 }
 
-// Returns the step that an address takes in place of a forward or a catchall that has lapsed.
-internal fn next_match(address: Address, lapsed: Step) -> Step {
-  if lapsed is :forward(name) { :mailbox(name) } else { :unknown(address.name) }
-}
+// Follows rules to their targets. Telling whether a rule has lapsed can take a look at all of its
+// targets, and mail can meet one rule very many times, so a router remembers each answer.
+internal type Router { internal readonly rules: read Rules, has_lapsed: Map<Step, Bool> }
+  claim every rule, answer in @has_lapsed { answer == @rules.has_lapsed(rule) }
 
-// Whether a step is a forward or a catchall whose targets are all retired.
-internal fn Rules.has_lapsed(self, step: Step) -> Bool {
-  claim result
-    == (step is :forward(_) | :catchall(_)
-      and every target in @targets_of(step) { @passes_over(step, target) })
+// Where a step sends mail: one hop for each of its targets, in order. An end has none.
+internal data Onward { hops: List<Hop>, keeps_copy: Bool }
 
-  step is :forward(_) | :catchall(_)
-    and @targets_of(step).all(target => @target_match(step, target) is :retired(_))
-}
+// `tag` is the target's own.
+internal data Hop { step: Step, tag: Str? }
 
-// Like `match_as_written`, for a target of the rule at `step`. A forward that names its own mailbox
-// delivers there, and doesn't run again. Retiring a tag of that mailbox doesn't stop it.
-fn Rules.target_match(self, step: Step, target: Address) -> Step {
-  spec is_target = @targets_of(step).has(target)
+internal fn Router.new(rules: Rules) -> Router { Router { rules, has_lapsed: Map() } }
 
-  claim if is_target {
-    result
-      == if step is :forward(name) and @is_kept_copy(step, target) {
-        :mailbox(name)
-      } else {
-        @match_as_written(target)
-      }
+internal fn Router.follow(edit self, step: Step) -> Onward {
+  from self
+
+  spec nexts = (old @rules).next_steps(step)
+
+  claim identical(@rules, old @rules)
+  claim result.hops.map(hop => hop.step) == nexts
+  claim result.keeps_copy == @rules.keeps_copy(step)
+
+  targets = @rules.targets_of(step)
+  var hops = List<Hop>(), keeps_copy = false
+  hops.reserve(targets.size)
+  for at, target in targets {
+    invariant identical(@rules, old @rules)
+    invariant hops.size == at and every i, hop in hops { hop.step == nexts[i] }
+    invariant keeps_copy == any done in targets[..at] { @rules.is_kept_copy(step, done) }
+
+    // A forward that names its own mailbox delivers there, and doesn't run again.
+    next = if step is :forward(owner) and @rules.is_own_address(owner, target.name) {
+      keeps_copy = true
+      Step.mailbox(owner)
+    } else {
+      @lookup(target)
+    }
+
+    tag = own_tag(target, next)
+    hops.push(Hop { step: next, tag })
   }
 
-  claim if is_target { (result is :retired(_)) == @passes_over(step, target) }
-
-  if step is :forward(owner) and @is_own_address(owner, target.name) { return :mailbox(owner) }
-  @match_as_written(target)
+  Onward { hops, keeps_copy }
 }
 
-// Like `next_steps`, but leaves in the rules that have lapsed. Telling that one has can take a look
-// at all of its targets, so a caller that may meet it many times should ask only once.
-internal fn Rules.written_steps(self, step: Step) -> List<Step> {
-  claim result.size == @targets_of(step).size
-  claim every i, next in result {
-    @next_steps(step)[i]
-      == if @has_lapsed(next) { next_match(@targets_of(step)[i], next) } else { next }
+fn Router.lookup(edit self, address: Address) -> Step {
+  claim identical(@rules, old @rules)
+  claim result == @rules.lookup(address)
+
+  rules = @rules
+  unless_lapsed(rules.match_as_written(address), address, rule => {
+    @has_lapsed.get_or_insert_by(rule, () => rules.has_only_retired_targets(rule))
+  })
+}
+
+// Returns `written`, unless that rule has lapsed. Then it's the step that `address` would take if
+// the rule weren't there. An alias never lapses.
+fn unless_lapsed(take written: Step, address: Address, has_lapsed: fn(Step) -> Bool) -> Step {
+  match written {
+    :forward(name) if has_lapsed(written) => :mailbox(name)
+    :catchall(_) if has_lapsed(written) => :unknown(address.name)
+    else => written
   }
+}
 
-  claim @keeps_copy(step) == (step is :forward(name) and result.has(:mailbox(name)))
+// A target that keeps a copy doesn't count as retired.
+fn Rules.has_only_retired_targets(self, rule: Step) -> Bool {
+  claim result == every target in @targets_of(rule) { @passes_over(rule, target) }
 
-  @targets_of(step).map(target => @target_match(step, target))
+  @targets_of(rule).all(target => {
+    @match_as_written(target) is :retired(_)
+      and not (rule is :forward(owner) and @is_own_address(owner, target.name))
+  })
 }

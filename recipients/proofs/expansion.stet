@@ -14,7 +14,7 @@ spec fn ends_at(step: Step, name: Name) -> Bool {
 proof fn a_step_leads_there(rules: Rules, address: Address, name: Name) {
   require can_expand(rules, address)
 
-  spec steps = reached_steps(rules, address).keys()
+  spec steps = walk_from(rules, address).steps.keys()
 
   claim leads_to(rules, address, name) == any step in steps { ends_at(step, name) }
 
@@ -32,7 +32,7 @@ proof fn a_remote_destination_is_a_target(rules: Rules, recipient: Address, addr
 
   prove expand_partial(rules, recipient).destinations.has(:remote(address))
 
-  steps = reached_steps(rules, recipient).keys()
+  steps = walk_from(rules, recipient).steps.keys()
   prove steps.has(:remote(address))
   if steps.first_where(step => rules.next_steps(step).has(:remote(address))) is some(step)
       and rules.next_steps(step).find(:remote(address)) is some(i) {
@@ -40,11 +40,11 @@ proof fn a_remote_destination_is_a_target(rules: Rules, recipient: Address, addr
   }
 }
 
-proof fn kept_copies_are_reached(rules: Rules, steps: Reached) {
-  require is_whole_walk(rules, steps)
+proof fn kept_copies_are_reached(walk: Walk) {
+  spec steps = walk.steps.keys()
 
-  claim every step in steps.keys() {
-    if step is :forward(name) and rules.keeps_copy(step) { steps.keys().has(:mailbox(name)) }
+  claim every step in steps {
+    if step is :forward(name) and walk.rules.keeps_copy(step) { steps.has(:mailbox(name)) }
   }
 }
 

@@ -10,7 +10,7 @@ pub proof fn a_retired_name_is_unknown(rules: Rules, address: Address) {
   claim expansion.destinations.is_empty() and expansion.loops.is_empty()
   claim every name: Name { expansion.unknown.has(name) == (name == address.name) }
 
-  steps = reached_steps(rules, address).keys()
+  steps = walk_from(rules, address).steps.keys()
   prove rules.lookup(address) == :retired(address.name)
   prove steps[0] == :retired(address.name)
   prove rules.next_steps(steps[0]).is_empty()
@@ -68,24 +68,29 @@ proof fn other_rules_lead_there(a: Rules, b: Rules, address: Address, name: Name
 
   a_step_leads_there(a, address, name)
   a_step_leads_there(b, address, name)
-  steps = reached_steps(a, address).keys()
+  steps = walk_from(a, address).steps.keys()
   if steps.find_where(step => ends_at(step, name)) is some(at) {
-    other_rules_take_the_step(a, b, address, at)
+    other_rules_take_the_step(a, b, address, steps, walk_from(b, address).steps.keys(), at)
   }
 }
 
-proof fn other_rules_take_the_step(a: Rules, b: Rules, address: Address, at: Int) {
-  require can_expand(a, address), can_expand(b, address)
-  require differ_only_in_retired_targets(a, b), 0 <= at < reached_steps(a, address).size
+proof fn other_rules_take_the_step(
+  a: Rules,
+  b: Rules,
+  address: Address,
+  steps: [Step],
+  others: [Step],
+  at: Int,
+) {
+  require are_steps_from(a, address, steps), are_steps_from(b, address, others)
+  require differ_only_in_retired_targets(a, b), 0 <= at < steps.size
 
-  spec steps = reached_steps(a, address).keys()
-
-  claim steps[at] is :retired(_) or reached_steps(b, address).has(steps[at])
+  claim steps[at] is :retired(_) or others.has(steps[at])
 
   decreases at
 
   if steps[..at].find_where(step => a.next_steps(step).has(steps[at])) is some(earlier) {
-    other_rules_take_the_step(a, b, address, earlier)
+    other_rules_take_the_step(a, b, address, steps, others, earlier)
     other_rules_send_it_on(a, b, steps[earlier], steps[at])
   }
 }

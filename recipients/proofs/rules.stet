@@ -145,7 +145,7 @@ pub proof fn the_order_of_rules_is_ignored(a: Rules, b: Rules, address: Address,
   first = a.match_as_written(address)
   prove first == b.match_as_written(address) and a.targets_of(first) == b.targets_of(first)
   prove every target in a.targets_of(first) {
-    a.target_match(first, target) == b.target_match(first, target)
+    a.passes_over(first, target) == b.passes_over(first, target)
   } by {
     same_known_name(a, b, target.name)
     prove a.is_kept_copy(first, target) == b.is_kept_copy(first, target)

@@ -20,20 +20,25 @@ proof fn another_spelling_leads_there(rules: Rules, a: Address, b: Address, name
 
   a_step_leads_there(rules, a, name)
   a_step_leads_there(rules, b, name)
-  steps = reached_steps(rules, a).keys()
+  steps = walk_from(rules, a).steps.keys()
   if steps.find_where(step => ends_at(step, name)) is some(at) {
-    another_spelling_takes_the_step(rules, a, b, at)
+    another_spelling_takes_the_step(rules, a, b, steps, walk_from(rules, b).steps.keys(), at)
   }
 }
 
 // Only a remote address's own step has its spelling in it.
-proof fn another_spelling_takes_the_step(rules: Rules, a: Address, b: Address, at: Int) {
-  require can_expand(rules, a), can_expand(rules, b)
-  require a.name == b.name, 0 <= at < reached_steps(rules, a).size
+proof fn another_spelling_takes_the_step(
+  rules: Rules,
+  a: Address,
+  b: Address,
+  steps: [Step],
+  others: [Step],
+  at: Int,
+) {
+  require are_steps_from(rules, a, steps), are_steps_from(rules, b, others)
+  require a.name == b.name, 0 <= at < steps.size
 
-  spec steps = reached_steps(rules, a).keys()
-
-  claim reached_steps(rules, b).has(
+  claim others.has(
     if steps[at] == :remote(a) and rules.lookup(a) == :remote(a) { :remote(b) } else { steps[at] }
   )
 
@@ -41,7 +46,8 @@ proof fn another_spelling_takes_the_step(rules: Rules, a: Address, b: Address, a
 
   prove rules.lookup(a) == rules.lookup(b)
     or (rules.lookup(a) == :remote(a) and rules.lookup(b) == :remote(b))
+
   if steps[..at].find_where(step => rules.next_steps(step).has(steps[at])) is some(earlier) {
-    another_spelling_takes_the_step(rules, a, b, earlier)
+    another_spelling_takes_the_step(rules, a, b, steps, others, earlier)
   }
 }

@@ -1,17 +1,34 @@
 // The words in which claims speak of one address's mail. None of this runs.
 part of recipients
 
-// Whether no rule in `steps` has lapsed, and each in `lapsed` has.
-spec fn are_sorted_out(rules: Rules, steps: Reached, lapsed: Set<Step>) -> Bool {
-  (every step, _ in steps { rules.can_occur(step) })
-    and every step in lapsed { rules.has_lapsed(step) }
+// Whether `steps` has an address's first step and all that follows from it, and each other step
+// follows from an earlier one.
+spec fn are_steps_from(rules: Rules, address: Address, steps: [Step]) -> Bool {
+  steps.has(rules.lookup(address))
+    and (every step in steps {
+      every next in rules.next_steps(step) { steps.has(next) }
+    })
+    and every at, step in steps {
+      step == rules.lookup(address)
+        or any earlier in 0..at { rules.next_steps(steps[earlier]).has(step) }
+    }
 }
 
-// Whether `steps` has all that follows from each of its steps, as `reached_steps` returns them.
-spec fn is_whole_walk(rules: Rules, steps: Reached) -> Bool {
-  every step, _ in steps {
-    rules.can_occur(step) and every next in rules.next_steps(step) { steps.has(next) }
-  }
+// Whether `positions` says where each of `wanted` stands in `steps`.
+spec fn are_positions_of(steps: [Step], wanted: [Step], positions: [Int]) -> Bool {
+  positions.size == wanted.size
+    and every i, at in positions { 0 <= at < steps.size and steps[at] == wanted[i] }
+}
+
+// Whether `steps` has all that `step` sends mail to, and `passes_to` has their positions, unless
+// it keeps a copy.
+spec fn is_followed(rules: Rules, steps: [Step], step: Step, passes_to: [Int]) -> Bool {
+  (every next in rules.next_steps(step) { steps.has(next) })
+    and if rules.keeps_copy(step) {
+      passes_to.is_empty()
+    } else {
+      are_positions_of(steps, rules.next_steps(step), passes_to)
+    }
 }
 
 // Whether `destinations` has one for each mailbox and remote address among `steps`, and no other.

@@ -69,6 +69,12 @@ internal spec fn Rules.passes_over(self, step: Step, target: Address) -> Bool {
   @is_retired(target.name) and not @is_kept_copy(step, target)
 }
 
+// Whether a step is a forward or a catchall whose targets are all retired.
+spec fn Rules.has_lapsed(self, step: Step) -> Bool {
+  step is :forward(_) | :catchall(_)
+    and every target in @targets_of(step) { @passes_over(step, target) }
+}
+
 // Returns the steps that a rule sends mail to, or nothing for an end. A forward that names its own
 // mailbox delivers there, and doesn't run again.
 internal spec fn Rules.next_steps(self, step: Step) -> List<Step> {
