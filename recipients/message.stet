@@ -35,8 +35,9 @@ pub fn plan_message(rules: Rules, recipients: [Address]) -> Plan {
 
   // Under it are just the recipients that lead there, in the order given.
   claim every delivery in result.deliveries {
-    recipients_of(delivery)
-      == counted.filter(recipient => leads_to(rules, recipient, delivery.destination.name()))
+    recipients_of(delivery) == counted.filter(
+      recipient => leads_to_any_spelling(rules, recipient, delivery.destination.name())
+    )
   }
 
   // The failures are those of just the recipients that have one, in the order given.
@@ -142,14 +143,27 @@ fn add_arrival(
 
   key = destination.name()
   edit delivery = deliveries.get_or_insert_by(key, () => Delivery { destination, arrivals: [] })
-  if respells(arrival.recipient, key, delivery.arrivals) { delivery.destination = destination }
+
+  // A rule's spelling replaces the sender's own, which another server may take for somebody else.
+  if is_first_through_a_rule(arrival.recipient, key, delivery.arrivals) {
+    delivery.destination = destination
+  }
+
   delivery.arrivals.push(arrival)
 }
 
-// Whether `recipient` is the first to reach `name` from another address. Its spelling then replaces
-// the sender's own, which another server may take for somebody else.
-fn respells(recipient: Address, name: Name, earlier: [Arrival]) -> Bool {
-  earlier.all(arrival => arrival.recipient.name == name) and recipient.name != name
+// This looks at no more than two of `earlier`, however many there are. A plan has no recipient
+// twice, so only one of them can have come without a rule.
+fn is_first_through_a_rule(recipient: Address, destination: Name, earlier: [Arrival]) -> Bool {
+  not earlier.any(arrival => came_through_a_rule(arrival.recipient, destination))
+    and came_through_a_rule(recipient, destination)
+}
+
+// Names are enough to tell for a remote address. No rule takes mail that's sent straight there, and
+// any other recipient needs one to get there. A mailbox has only one spelling, so for that the
+// answer makes no difference.
+fn came_through_a_rule(recipient: Address, destination: Name) -> Bool {
+  recipient.name != destination
 }
 
 fn tag_at(steps: Reached, destination: Destination, edit tags: Tags) -> Frozen<Text>? {

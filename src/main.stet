@@ -19,16 +19,16 @@ Options is cli.Cli { rules as "RULES", addresses as "ADDRESS" }
 // A plan's text can be far larger than the plan, so it's printed in pieces of about this size.
 const piece_bytes = 65_536
 
-// Each holds the message for the user.
-type Failure = bad_input(Text) | output_lost(Text)
+// Why the command stops early. Each case holds the message for the user.
+type CommandError = bad_input(Text) | output_lost(Text)
 
 fn load_rules(file: cli.File) -> Rules {
-  text = io.read_text(file.path()) catch e { fail Failure.bad_input("{e}") }
-  rules_file.parse(text) catch bad_line { fail Failure.bad_input("{bad_line}") }
+  text = io.read_text(file.path()) catch e { fail CommandError.bad_input("{e}") }
+  rules_file.parse(text) catch bad_line { fail CommandError.bad_input("{bad_line}") }
 }
 
 fn parse_address(text: Str) -> Address {
-  Address.parse(text) else fail Failure.bad_input("'{text}' isn't an email address")
+  Address.parse(text) else fail CommandError.bad_input("'{text}' isn't an email address")
 }
 
 fn describe(address: Address, expansion: Expansion) -> Text {
@@ -45,7 +45,9 @@ fn describe_problems(loops: [Loop], unknown: [Name]) -> Text {
 }
 
 fn print(text: Str) {
-  io.write_stdout(text) catch e { fail Failure.output_lost("the output is incomplete: {e}") }
+  io.write_stdout(text) catch e {
+    fail CommandError.output_lost("the output is incomplete: {e}")
+  }
 }
 
 // Returns whether all of the mail can be delivered.
@@ -111,8 +113,8 @@ fn run_command_line() -> u8 {
 }
 
 fn main() -> u8 {
-  run_command_line() catch failure {
-    match failure {
+  run_command_line() catch error {
+    match error {
       :bad_input(message) => report(2, message)
       :output_lost(message) => report(3, message)
     }

@@ -16,16 +16,17 @@ proof fn a_step_leads_there(rules: Rules, address: Address, name: Name) {
 
   spec steps = walk_from(rules, address).steps.keys()
 
-  claim leads_to(rules, address, name) == any step in steps { ends_at(step, name) }
+  claim leads_to_any_spelling(rules, address, name) == any step in steps { ends_at(step, name) }
 
   destinations = expand_partial(rules, address).destinations
   prove are_destinations_of(steps, destinations)
-  prove leads_to(rules, address, name) == any found in destinations { found.name() == name }
+  prove leads_to_any_spelling(rules, address, name)
+    == any found in destinations { found.name() == name }
 }
 
 // A remote destination is a rule's target, unless it's the recipient itself.
 proof fn a_remote_destination_is_a_target(rules: Rules, recipient: Address, address: Address) {
-  require can_expand(rules, recipient), reaches(rules, recipient, :remote(address))
+  require can_expand(rules, recipient), leads_to_exact_spelling(rules, recipient, :remote(address))
 
   claim rules.lookup(recipient) == :remote(address)
     or any step: Step { rules.targets_of(step).has(address) }

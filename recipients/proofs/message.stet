@@ -12,20 +12,20 @@ pub proof fn a_message_goes_where_its_recipients_would(
   spec deliveries = plan_message(rules, recipients).deliveries
 
   claim (any delivery in deliveries { delivery.destination.name() == name })
-    == any recipient in recipients { leads_to(rules, recipient, name) }
+    == any recipient in recipients { leads_to_any_spelling(rules, recipient, name) }
   claim every i, delivery in deliveries {
     every j in 0..i {
       deliveries[j].destination.name() != delivery.destination.name()
     }
   }
 
-  if recipients.first_where(given => leads_to(rules, given, name)) is some(recipient) {
+  if recipients.first_where(given => leads_to_any_spelling(rules, given, name)) is some(recipient) {
     has_a_delivery(rules, recipients, recipient, name)
   }
 
   if deliveries.first_where(found => found.destination.name() == name) is some(delivery) {
     first = recipients_of(delivery)[0]
-    prove without_repeats(recipients).has(first) and leads_to(rules, first, name)
+    prove without_repeats(recipients).has(first) and leads_to_any_spelling(rules, first, name)
     prove recipients.has(first)
   }
 }
@@ -40,7 +40,8 @@ pub proof fn a_recipient_is_listed_where_it_leads(
   require fits_in_memory(rules, recipients)
   require recipients.has(recipient), plan_message(rules, recipients).deliveries.has(delivery)
 
-  claim is_under(delivery, recipient) == leads_to(rules, recipient, delivery.destination.name())
+  claim is_under(delivery, recipient)
+    == leads_to_any_spelling(rules, recipient, delivery.destination.name())
 
   if without_repeats(recipients).first_where(kept => kept.name == recipient.name) is some(first) {
     spelling_is_ignored(rules, recipient, first, delivery.destination.name())
@@ -64,13 +65,14 @@ pub proof fn no_recipient_is_forgotten(rules: Rules, recipients: [Address], reci
   if without_repeats(recipients).first_where(kept => kept.name == recipient.name) is some(first) {
     destinations = expand_partial(rules, first).destinations
     prove every delivery in plan.deliveries {
-      is_under(delivery, recipient) == leads_to(rules, first, delivery.destination.name())
+      is_under(delivery, recipient)
+        == leads_to_any_spelling(rules, first, delivery.destination.name())
     } by {
       a_recipient_is_listed_where_it_leads(rules, recipients, first, delivery)
     }
 
     if destinations.size > 0 {
-      prove leads_to(rules, first, destinations[0].name())
+      prove leads_to_any_spelling(rules, first, destinations[0].name())
       has_a_delivery(rules, recipients, first, destinations[0].name())
     }
 
@@ -97,7 +99,8 @@ pub proof fn a_sender_cannot_respell_a_target(
 ) {
   require fits_in_memory(rules, recipients)
   require recipients.has(recipient), plan_message(rules, recipients).deliveries.has(delivery)
-  require delivery.destination == :remote(address), leads_to(rules, recipient, address.name)
+  require delivery.destination == :remote(address),
+    leads_to_any_spelling(rules, recipient, address.name)
   require rules.has(:domain(recipient.name.domain))
 
   claim any step: Step { rules.targets_of(step).has(address) }
@@ -106,7 +109,7 @@ pub proof fn a_sender_cannot_respell_a_target(
   speller = speller_of(delivery)
   prove recipients_of(delivery).has(speller)
   prove without_repeats(recipients).has(speller) and recipients.has(speller)
-  prove reaches(rules, speller, :remote(address))
+  prove leads_to_exact_spelling(rules, speller, :remote(address))
   a_remote_destination_is_a_target(rules, speller, address)
   if speller == address {
     prove every listed in recipients_of(delivery) { listed.name == address.name }
@@ -123,7 +126,7 @@ spec fn fits_in_memory(rules: Rules, recipients: [Address]) -> Bool {
 
 proof fn has_a_delivery(rules: Rules, recipients: [Address], recipient: Address, name: Name) {
   require fits_in_memory(rules, recipients)
-  require recipients.has(recipient), leads_to(rules, recipient, name)
+  require recipients.has(recipient), leads_to_any_spelling(rules, recipient, name)
 
   claim any delivery in plan_message(rules, recipients).deliveries {
     delivery.destination.name() == name
@@ -155,12 +158,12 @@ proof fn one_more_recipient(
   prove every name, delivery in after {
     delivery.destination.name() == name and is_spelled_right(rules, delivery)
   } by {
-    prove if not leads_to(rules, counted[at], name) { before.get(name) == delivery }
-    prove if leads_to(rules, counted[at], name) {
+    prove if not leads_to_any_spelling(rules, counted[at], name) { before.get(name) == delivery }
+    prove if leads_to_any_spelling(rules, counted[at], name) {
       recipients_of(delivery) == recipients_under(before, name) + [counted[at]]
     }
 
-    if before.has(name) and leads_to(rules, counted[at], name) {
+    if before.has(name) and leads_to_any_spelling(rules, counted[at], name) {
       one_more_arrival(before[name], delivery, counted[at])
     }
   }
@@ -171,7 +174,7 @@ proof fn one_more_arrival(before: Delivery, after: Delivery, recipient: Address)
   require before.arrivals.size > 0, after.destination.name() == before.destination.name()
 
   claim speller_of(after)
-    == if respells(recipient, before.destination.name(), before.arrivals) {
+    == if becomes_speller(recipient, before.destination.name(), before.arrivals) {
       recipient
     } else {
       speller_of(before)
@@ -194,7 +197,7 @@ proof fn no_destination_is_missed(
   prove every recipient in counted {
     every found in expand_partial(rules, recipient).destinations { deliveries.has(found.name()) }
   } by {
-    prove leads_to(rules, recipient, found.name())
+    prove leads_to_any_spelling(rules, recipient, found.name())
     prove recipients_under(deliveries, found.name()).has(recipient)
   }
 

@@ -30,11 +30,11 @@ pub proof fn retired_targets_change_no_destination(
   require can_expand(a, address), can_expand(b, address)
   require differ_only_in_retired_targets(a, b)
 
-  claim leads_to(a, address, name) == leads_to(b, address, name)
+  claim leads_to_any_spelling(a, address, name) == leads_to_any_spelling(b, address, name)
 
   they_differ_both_ways(a, b)
-  if leads_to(a, address, name) { other_rules_lead_there(a, b, address, name) }
-  if leads_to(b, address, name) { other_rules_lead_there(b, a, address, name) }
+  if leads_to_any_spelling(a, address, name) { other_rules_lead_there(a, b, address, name) }
+  if leads_to_any_spelling(b, address, name) { other_rules_lead_there(b, a, address, name) }
 }
 
 // Whether each address meets the same rule in both, and each rule has the same targets apart from
@@ -62,9 +62,9 @@ proof fn they_differ_both_ways(a: Rules, b: Rules) {
 
 proof fn other_rules_lead_there(a: Rules, b: Rules, address: Address, name: Name) {
   require can_expand(a, address), can_expand(b, address)
-  require differ_only_in_retired_targets(a, b), leads_to(a, address, name)
+  require differ_only_in_retired_targets(a, b), leads_to_any_spelling(a, address, name)
 
-  claim leads_to(b, address, name)
+  claim leads_to_any_spelling(b, address, name)
 
   a_step_leads_there(a, address, name)
   a_step_leads_there(b, address, name)

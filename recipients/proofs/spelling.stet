@@ -6,17 +6,17 @@ proof fn spelling_is_ignored(rules: Rules, a: Address, b: Address, name: Name) {
   require can_expand(rules, a), can_expand(rules, b)
   require a.name == b.name
 
-  claim leads_to(rules, a, name) == leads_to(rules, b, name)
+  claim leads_to_any_spelling(rules, a, name) == leads_to_any_spelling(rules, b, name)
 
-  if leads_to(rules, a, name) { another_spelling_leads_there(rules, a, b, name) }
-  if leads_to(rules, b, name) { another_spelling_leads_there(rules, b, a, name) }
+  if leads_to_any_spelling(rules, a, name) { another_spelling_leads_there(rules, a, b, name) }
+  if leads_to_any_spelling(rules, b, name) { another_spelling_leads_there(rules, b, a, name) }
 }
 
 proof fn another_spelling_leads_there(rules: Rules, a: Address, b: Address, name: Name) {
   require can_expand(rules, a), can_expand(rules, b)
-  require a.name == b.name, leads_to(rules, a, name)
+  require a.name == b.name, leads_to_any_spelling(rules, a, name)
 
-  claim leads_to(rules, b, name)
+  claim leads_to_any_spelling(rules, b, name)
 
   a_step_leads_there(rules, a, name)
   a_step_leads_there(rules, b, name)

@@ -52,13 +52,17 @@ spec fn are_destinations_of(steps: [Step], destinations: [Destination]) -> Bool 
 }
 
 // Whether mail for this recipient alone would reach the destination that has this name.
-spec fn leads_to(rules: Rules, recipient: Address, name: Name) -> Bool {
+spec fn leads_to_any_spelling(rules: Rules, recipient: Address, name: Name) -> Bool {
   opaque
   any found in expand_partial(rules, recipient).destinations { found.name() == name }
 }
 
 // Whether mail for this recipient alone would reach this destination, in this very spelling.
-spec fn reaches(rules: Rules, recipient: Address, destination: Destination) -> Bool {
+spec fn leads_to_exact_spelling(
+  rules: Rules,
+  recipient: Address,
+  destination: Destination,
+) -> Bool {
   opaque
   expand_partial(rules, recipient).destinations.has(destination)
 }

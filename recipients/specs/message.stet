@@ -7,7 +7,8 @@ spec fn recipients_of(delivery: Delivery) -> [Address] {
 
 // Whether a delivery has a recipient, and its destination is as its speller would reach it alone.
 spec fn is_spelled_right(rules: Rules, delivery: Delivery) -> Bool {
-  recipients_of(delivery).size > 0 and reaches(rules, speller_of(delivery), delivery.destination)
+  recipients_of(delivery).size > 0
+    and leads_to_exact_spelling(rules, speller_of(delivery), delivery.destination)
 }
 
 // The first recipient that isn't the destination itself, or else the first. Only a rule can lead
@@ -38,8 +39,14 @@ spec fn recipients_under(deliveries: Map<Name, Delivery>, name: Name) -> [Addres
   if deliveries.get(name) is some(delivery) { recipients_of(delivery) } else { [] }
 }
 
+// Whether the delivery to `name` is already there, and `recipient` won't become its speller.
 spec fn keeps_spelling(deliveries: Map<Name, Delivery>, name: Name, recipient: Address) -> Bool {
-  deliveries.has(name) and not respells(recipient, name, deliveries[name].arrivals)
+  deliveries.has(name) and not becomes_speller(recipient, name, deliveries[name].arrivals)
+}
+
+// Whether `recipient` is the first under the destination `name` that isn't that address itself.
+spec fn becomes_speller(recipient: Address, name: Name, earlier: [Arrival]) -> Bool {
+  recipient.name != name and every arrival in earlier { arrival.recipient.name == name }
 }
 
 // Whether `after` is `before` with a recipient added last under each of `destinations`.
@@ -71,6 +78,6 @@ spec fn are_deliveries_of(rules: Rules, done: [Address], deliveries: Map<Name, D
   })
     and every name: Name {
       recipients_under(deliveries, name)
-        == done.filter(recipient => leads_to(rules, recipient, name))
+        == done.filter(recipient => leads_to_any_spelling(rules, recipient, name))
     }
 }
