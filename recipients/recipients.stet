@@ -78,14 +78,8 @@ pub fn expand_partial(rules: Rules, address: Address) -> Expansion {
   // Everyone that the rules lead to gets the message, nobody else does, and nobody gets it twice.
   claim are_destinations_of(reached, result.destinations)
 
-  // A retired name is passed over, unless nothing else becomes of the mail.
-  spec has_nothing_else = result.destinations.is_empty()
-    and result.loops.is_empty()
-    and every step in reached { step is not :unknown(_) }
-  claim every name: Name {
-    result.unknown.has(name)
-      == reached.has(if has_nothing_else { :retired(name) } else { :unknown(name) })
-  }
+  // Each unknown name is reported. A retired one is passed over, unless that's all there is.
+  claim are_unknown_names_of(reached, result)
 
   // A mailbox that forwards to itself gets local delivery.
   claim every step in reached {
@@ -106,30 +100,29 @@ pub fn expand_partial(rules: Rules, address: Address) -> Expansion {
   claim terminates
 
   expansion = expansion_of(walk_from(rules, address))
-  prove every step in reached {
-    if step is :mailbox(name) { expansion.destinations.has(:mailbox(name)) }
-  }
 
-  proof kept_copies_are_reached(walk_from(rules, address))
-
-  // This makes the proof that mail never vanishes quick, and so steady in other projects.
+  // These make the proof quick, and so steady in a project that adds the library.
+  proof kept_copies_are_delivered(rules, reached, expansion.destinations)
   proof some_line_is_given(rules, reached, expansion)
   expansion
 }
 
 fn expansion_of(walk: Walk) -> Expansion {
-  loops = walk.loops()
-  in_order = walk.steps.keys()
+  claim are_destinations_of(walk.steps.keys(), result.destinations)
+  claim are_unknown_names_of(walk.steps.keys(), result)
+  claim result.loops == walk.loops()
+
+  reached = walk.steps.keys()
   var expansion = Expansion {
-    destinations: destinations_among(in_order),
-    loops,
-    unknown: unknown_among(in_order),
+    destinations: destinations_among(reached),
+    loops: walk.loops(),
+    unknown: unknown_among(reached),
   }
 
   // Retired names are passed over, unless the mail would then vanish. That's so if it's sent
   // straight to one, or to a list that has nobody else left.
   if expansion.destinations.is_empty() and expansion.is_complete() {
-    expansion.unknown = retired_among(in_order)
+    expansion.unknown = retired_among(reached)
   }
 
   expansion
@@ -163,6 +156,7 @@ fn destination_at(step: Step) -> Destination? {
 
 fn unknown_among(steps: [Step]) -> List<Name> {
   claim every name: Name { result.has(name) == steps.has(:unknown(name)) }
+  claim result.is_empty() == every step in steps { step is not :unknown(_) }
 
   steps.filter_map(step => if step is :unknown(name) { name } else { none })
 }

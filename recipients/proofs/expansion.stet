@@ -41,20 +41,53 @@ proof fn a_remote_destination_is_a_target(rules: Rules, recipient: Address, addr
   }
 }
 
-proof fn kept_copies_are_reached(walk: Walk) {
-  spec steps = walk.steps.keys()
+proof fn kept_copies_are_delivered(rules: Rules, steps: [Step], destinations: [Destination]) {
+  require are_destinations_of(steps, destinations)
+  require every step in steps {
+    rules.can_occur(step) and every next in rules.next_steps(step) { steps.has(next) }
+  }
 
   claim every step in steps {
-    if step is :forward(name) and walk.rules.keeps_copy(step) { steps.has(:mailbox(name)) }
+    if step is :forward(name) and rules.keeps_copy(step) { destinations.has(:mailbox(name)) }
+  }
+
+  prove every step in steps {
+    if step is :forward(name) and rules.keeps_copy(step) { steps.has(:mailbox(name)) }
+  }
+
+  prove every step in steps {
+    if step is :mailbox(name) { destinations.has(:mailbox(name)) }
+  } by {
+    if step is :mailbox(name)
+        and destinations.first_where(found => found.name() == name) is some(found) {
+      prove rules.can_occur(step)
+      if found is :remote(address) {
+        prove steps.has(:remote(address)) and rules.can_occur(:remote(address))
+      }
+
+      prove found == :mailbox(name)
+    }
   }
 }
 
 // Mail that stops at a step gives a line there.
 proof fn some_line_is_given(rules: Rules, steps: [Step], expansion: Expansion) {
-  require are_destinations_of(steps, expansion.destinations)
   require every step in steps { rules.can_occur(step) }
+  require are_destinations_of(steps, expansion.destinations), are_unknown_names_of(steps, expansion)
 
   claim if any step in steps { rules.next_steps(step).is_empty() } {
-    expansion.destinations.size > 0 or any step in steps { step is :unknown(_) | :retired(_) }
+    expansion.destinations.size + expansion.loops.size + expansion.unknown.size > 0
+  }
+
+  if steps.first_where(step => rules.next_steps(step).is_empty()) is some(end) {
+    prove rules.can_occur(end)
+    prove expansion.destinations.size > 0 or end is :unknown(_) | :retired(_)
+    if expansion.destinations.is_empty() and expansion.loops.is_empty() {
+      if steps.first_where(step => step is :unknown(_)) is some(:unknown(name)) {
+        prove steps.has(:unknown(name)) and expansion.unknown.has(name)
+      } else if end is :retired(name) {
+        prove steps.has(:retired(name)) and expansion.unknown.has(name)
+      }
+    }
   }
 }

@@ -51,6 +51,18 @@ spec fn are_destinations_of(steps: [Step], destinations: [Destination]) -> Bool 
     }
 }
 
+// Whether an expansion's unknown names are those among `steps`, or the retired ones there if it has
+// nothing else.
+spec fn are_unknown_names_of(steps: [Step], expansion: Expansion) -> Bool {
+  has_nothing_else = expansion.destinations.is_empty()
+    and expansion.loops.is_empty()
+    and every step in steps { step is not :unknown(_) }
+  every name: Name {
+    expansion.unknown.has(name)
+      == steps.has(if has_nothing_else { :retired(name) } else { :unknown(name) })
+  }
+}
+
 // Whether mail for this recipient alone would reach the destination that has this name.
 spec fn leads_to_any_spelling(rules: Rules, recipient: Address, name: Name) -> Bool {
   opaque
