@@ -14,6 +14,9 @@ pub fn name_of(text: Str) -> Name { address_of(text).name }
 
 pub fn domain_of(text: Str) -> Domain { Domain.parse(text) else panic("a test's domain is valid") }
 
+// The name that some text is read as, or none if it isn't an address.
+pub fn printed_name(text: Str) -> Text? { Address.parse(text).map(address => "{address.name}") }
+
 pub fn describe_arrival(recipient: Address, tag: Str?) -> Text {
   if tag is some(text) { "{recipient} tag {text}" } else { "{recipient}" }
 }
