@@ -239,8 +239,7 @@ fn check_message(seed: u64, may_retire: Bool) {
   plan = plan_message(rules, given.map(text => address_of(text)))
 
   expect model.deliveries(given) == plan.deliveries.flat_map(delivery => {
-    ["{delivery.destination}"]
-      + delivery.arrivals.map(arrival => "for {describe_arrival(arrival.recipient, arrival.tag)}")
+    ["{delivery.destination}"] + delivery.arrivals.map(arrival => "for {describe_arrival(arrival)}")
   })
 
   // A recipient's problems are those that it has alone, which `check` compares with the model.
@@ -316,7 +315,7 @@ fn Model.without_retired(self) -> Model {
 fn own_arrival(model: Model, name: Str) -> Text? {
   plan = plan_message(rules_file.parse(model.file(0)), [address_of(name)])
   delivery = try plan.deliveries.first_where(found => "{found.destination}" == "mailbox {name}")
-  describe_arrival(delivery.arrivals[0].recipient, delivery.arrivals[0].tag)
+  describe_arrival(delivery.arrivals[0])
 }
 
 test "a mailbox keeps its copy, with the same tag, whichever names are retired" {
