@@ -2,7 +2,7 @@
 import system { FakeStdout }
 import server/scenarios { CommandResult, run_command, start_command }
 
-const rules = """
+const sample = """
   domain x.test
   mailbox ann@x.test
   forward ann@x.test -> ann@x.test, Ann@far.test
@@ -10,127 +10,103 @@ const rules = """
   alias b@x.test -> a@x.test
   """
 
-const ann_lines = "  mailbox ann@x.test\n  remote Ann@far.test\n"
+const ann_lines = "  mailbox ann@x.test\n  remote Ann@far.test"
 
-fn with_tool(scene: fn()) {
-  files: [(Str, [u8])] = [
-    ("rules", rules),
-    ("literal", "domain [IPv6:::1]\nmailbox a@[IPv6:::1]"),
-    ("bad", "domain x.test\nmailbox ann\u{1b}[2J"),
-  ]
+// Runs the command on a machine where the file `rules` has this text. If the output is lost, the
+// result has only the exit code.
+pub fn run_on(file: Str, arguments: Str, loses_output: Bool = false) -> CommandResult {
+  var ended: CommandResult? = none
+  scenarios.run(main, autostart: false, files: [("rules", file)], () => {
+    if loses_output {
+      process = start_command(arguments)
+      process.close_output()
+      ended = process.wait_for_exit(1m).map(exit_code => CommandResult { exit_code })
+    } else {
+      ended = run_command(arguments)
+    }
+  })
 
-  scenarios.run(main, autostart: false, files: files, scene)
+  ended else panic("the command ends")
 }
 
-fn refusal(message: Str) -> CommandResult {
+// The result of a run that prints just these lines.
+pub fn printed(exit_code: u8, lines: Str) -> CommandResult {
+  CommandResult { exit_code, stdout: "{lines}\n" }
+}
+
+pub fn refusal(message: Str) -> CommandResult {
   CommandResult { exit_code: 2, stderr: "expand-recipients: {message}\n" }
 }
 
 test "each address is followed by its destinations" with scenarios {
-  with_tool(() => {
-    expect run_command("rules ANN+x@x.test bo@far.test")
-      == CommandResult { stdout: "ANN+x@x.test\n{ann_lines}bo@far.test\n  remote bo@far.test\n" }
-  })
+  expect run_on(sample, "rules ANN+x@x.test bo@far.test")
+    == printed(0, "ANN+x@x.test\n{ann_lines}\nbo@far.test\n  remote bo@far.test")
 }
 
 test "a mailbox at an IPv6 literal can be asked for as it's printed" with scenarios {
-  with_tool(() => {
-    address = each("a@[IPv6:::1]", "a@[ipv6:::1]", "a@[IPv6:0::1]")
-    expect run_command("literal {address}")
-      == CommandResult { stdout: "{address}\n  mailbox a@[ipv6:::1]\n" }
-  })
+  address = each("a@[IPv6:::1]", "a@[ipv6:::1]", "a@[IPv6:0::1]")
+  expect run_on("domain [IPv6:::1]\nmailbox a@[IPv6:::1]", "rules {address}")
+    == printed(0, "{address}\n  mailbox a@[ipv6:::1]")
 }
 
 test "a loop or an unknown name exits with 1, after all the addresses" with scenarios {
-  with_tool(() => {
-    problems = "  loop alias a@x.test -> alias b@x.test -> alias a@x.test\n  unknown ghost@x.test\n"
-    expect run_command("rules a@x.test ann@x.test") == CommandResult {
-      exit_code: 1,
-      stdout: "a@x.test\n{ann_lines}{problems}ann@x.test\n{ann_lines}",
-    }
+  problems = "  loop alias a@x.test -> alias b@x.test -> alias a@x.test\n  unknown ghost@x.test"
+  expect run_on(sample, "rules a@x.test ann@x.test")
+    == printed(1, "a@x.test\n{ann_lines}\n{problems}\nann@x.test\n{ann_lines}")
 
-    expect run_command("rules cy@x.test")
-      == CommandResult { exit_code: 1, stdout: "cy@x.test\n  unknown cy@x.test\n" }
-  })
+  expect run_on(sample, "rules cy@x.test") == printed(1, "cy@x.test\n  unknown cy@x.test")
 }
 
 test "a message's destinations are listed once, each with its recipients" with scenarios {
-  with_tool(() => {
-    plan = """
-      remote Ann@far.test
-        for ann@FAR.test
-        for Ann@x.test
-      mailbox ann@x.test
-        for Ann@x.test
-      """
-    expect run_command("--message rules ann@FAR.test Ann@x.test ann@x.test")
-      == CommandResult { stdout: "{plan}\n" }
-  })
+  plan = """
+    remote Ann@far.test
+      for ann@FAR.test
+      for Ann@x.test
+    mailbox ann@x.test
+      for Ann@x.test
+    """
+  expect run_on(sample, "--message rules ann@FAR.test Ann@x.test ann@x.test") == printed(0, plan)
 }
 
 test "a message's failures follow its deliveries, and exit with 1" with scenarios {
-  with_tool(() => {
-    plan = """
-      mailbox ann@x.test
-        for b@x.test
-      remote Ann@far.test
-        for b@x.test
-      failed Ghost@x.test
-        unknown ghost@x.test
-      partial b@x.test
-        loop alias b@x.test -> alias a@x.test -> alias b@x.test
-        unknown ghost@x.test
-      """
-    expect run_command("--message rules Ghost@x.test b@x.test")
-      == CommandResult { exit_code: 1, stdout: "{plan}\n" }
-    expect run_command("--message rules b@x.test").exit_code == 1
-  })
+  plan = """
+    mailbox ann@x.test
+      for b@x.test
+    remote Ann@far.test
+      for b@x.test
+    failed Ghost@x.test
+      unknown ghost@x.test
+    partial b@x.test
+      loop alias b@x.test -> alias a@x.test -> alias b@x.test
+      unknown ghost@x.test
+    """
+  expect run_on(sample, "--message rules Ghost@x.test b@x.test") == printed(1, plan)
+  expect run_on(sample, "--message rules b@x.test").exit_code == 1
 }
 
 test "bad input exits with 2, and nothing is expanded" with scenarios {
-  with_tool(() => {
-    option = each("", "--message ")
-    expect run_command("{option}rules ann@x.test ann") == refusal("'ann' isn't an email address")
-    expect run_command("{option}rules ann@x.test nobody")
-      == refusal("'nobody' isn't an email address")
-    expect run_command("{option}none ann@x.test") == refusal("\"none\": no such file or folder")
-    expect run_command("{option}bad ann@x.test")
-      == refusal("line 2: 'ann\\x1b[2J' isn't an email address")
-    expect run_command("{option}rules").exit_code == 2
-  })
+  option = each("", "--message ")
+  expect run_on(sample, "{option}rules ann@x.test ann") == refusal("'ann' isn't an email address")
+  expect run_on(sample, "{option}rules ann@x.test nobody")
+    == refusal("'nobody' isn't an email address")
+  expect run_on(sample, "{option}none ann@x.test") == refusal("\"none\": no such file or folder")
+  expect run_on("domain x.test\nmailbox ann\u{1b}[2J", "{option}rules ann@x.test")
+    == refusal("line 2: 'ann\\x1b[2J' isn't an email address")
+  expect run_on(sample, "{option}rules").exit_code == 2
 }
 
 test "output that's lost exits with 3" with scenarios {
-  with_tool(() => {
-    process = start_command("{each("", "--message ")}rules ann@x.test")
-    process.close_output()
-    expect process.wait_for_exit(1m) == 3
-  })
+  expect run_on(sample, "{each("", "--message ")}rules ann@x.test", loses_output: true).exit_code
+    == 3
 }
 
 test "help is printed, and exits with 3 if it's lost" with scenarios {
-  with_tool(() => {
-    help = run_command("--help")
-    expect help.exit_code == 0 and help.stderr.is_empty()
-    expect help.stdout.starts_with("usage: expand-recipients [options] RULES ADDRESS...\n")
-    expect help.stdout.contains("\n  --message  ")
-    expect help.stdout.ends_with("  -h, --help\n")
-
-    process = start_command("--help")
-    process.close_output()
-    expect process.wait_for_exit(1m) == 3
-  })
-}
-
-fn expect_output(rules_text: Str, arguments: Str, exit_code: u8, output: Str) {
-  scenarios.run(main, autostart: false, files: [("rules", rules_text)], () => {
-    expect run_command(arguments) == CommandResult { exit_code, stdout: "{output}\n" }
-  })
-}
-
-// Runs --message, and expects exactly this plan and exit code.
-fn expect_plan(rules_text: Str, addresses: [Str], exit_code: u8, plan: Str) {
-  expect_output(rules_text, "--message rules {addresses.join(" ")}", exit_code, plan)
+  help = run_on(sample, "--help")
+  expect help.exit_code == 0 and help.stderr.is_empty()
+  expect help.stdout.starts_with("usage: expand-recipients [options] RULES ADDRESS...\n")
+  expect help.stdout.contains("\n  --message  ")
+  expect help.stdout.ends_with("  -h, --help\n")
+  expect run_on(sample, "--help", loses_output: true).exit_code == 3
 }
 
 test "a message to a list with copies to its members reaches each once" with scenarios {
@@ -155,12 +131,8 @@ test "a message to a list with copies to its members reaches each once" with sce
     mailbox cy@x.test
       for cy@x.test
     """
-  expect_plan(
-    file,
-    ["team+News@x.test", "cy@x.test", "ann+receipts@x.test", "ann@HOME.test"],
-    0,
-    plan,
-  )
+  addresses = "team+News@x.test cy@x.test ann+receipts@x.test ann@HOME.test"
+  expect run_on(file, "--message rules {addresses}") == printed(0, plan)
 }
 
 test "a tag follows the longest known name, and an empty one is none" with scenarios {
@@ -184,15 +156,11 @@ test "a tag follows the longest known name, and an empty one is none" with scena
     remote dee+b@far.test
       for dee+b@far.test
     """
-  expect_plan(
-    file,
-    [
-      "Ann+A@x.test", "ann+b@x.test", "ann+a@X.TEST", "ann+@x.test", "ann+work+urgent@x.test",
-      "bob+work@x.test", "bob+work+urgent@x.test", "dee+a@far.test", "dee+b@far.test",
-    ],
-    0,
-    plan,
-  )
+  addresses = [
+    "Ann+A@x.test", "ann+b@x.test", "ann+a@X.TEST", "ann+@x.test", "ann+work+urgent@x.test",
+    "bob+work@x.test", "bob+work+urgent@x.test", "dee+a@far.test", "dee+b@far.test",
+  ]
+  expect run_on(file, "--message rules {addresses.join(" ")}") == printed(0, plan)
 }
 
 test "a tag is carried on until a target's own replaces it" with scenarios {
@@ -223,7 +191,7 @@ test "a tag is carried on until a target's own replaces it" with scenarios {
       for team+news@x.test
       for team@x.test
     """
-  expect_plan(file, ["team+news@x.test", "team@x.test"], 0, plan)
+  expect run_on(file, "--message rules team+news@x.test team@x.test") == printed(0, plan)
 }
 
 test "the shortest route decides the tag, and then the earlier target" with scenarios {
@@ -246,7 +214,7 @@ test "the shortest route decides the tag, and then the earlier target" with scen
       for all@x.test tag ops
       for dev@x.test tag dev
     """
-  expect_plan(file, ["all@x.test", "dev@x.test"], 0, plan)
+  expect run_on(file, "--message rules all@x.test dev@x.test") == printed(0, plan)
 }
 
 test "a catchall finds no tag in a name, but carries one on" with scenarios {
@@ -266,7 +234,8 @@ test "a catchall finds no tag in a name, but carries one on" with scenarios {
       for team+news@x.test tag stray
       for bob+shop@x.test tag shop
     """
-  expect_plan(file, ["nobody+shop@x.test", "team+news@x.test", "bob+shop@x.test"], 0, plan)
+  addresses = "nobody+shop@x.test team+news@x.test bob+shop@x.test"
+  expect run_on(file, "--message rules {addresses}") == printed(0, plan)
 }
 
 test "each recipient that fails is listed, even with another's problems" with scenarios {
@@ -289,12 +258,8 @@ test "each recipient that fails is listed, even with another's problems" with sc
     failed Gone@x.test
       unknown gone@x.test
     """
-  expect_plan(
-    file,
-    ["Help@x.test", "team+news@x.test", "ann@x.test", "Gone@x.test", "help@x.test"],
-    1,
-    plan,
-  )
+  addresses = "Help@x.test team+news@x.test ann@x.test Gone@x.test help@x.test"
+  expect run_on(file, "--message rules {addresses}") == printed(1, plan)
 }
 
 test "two mailboxes that forward to each other keep their copies' tags" with scenarios {
@@ -313,7 +278,7 @@ test "two mailboxes that forward to each other keep their copies' tags" with sce
       for ann@x.test tag ann
       for bob+bills@x.test tag bills
     """
-  expect_plan(file, ["ann@x.test", "bob+bills@x.test"], 0, plan)
+  expect run_on(file, "--message rules ann@x.test bob+bills@x.test") == printed(0, plan)
 }
 
 test "mail sent straight to a retired name is unknown, even with a catchall" with scenarios {
@@ -332,7 +297,7 @@ test "mail sent straight to a retired name is unknown, even with a catchall" wit
     cyril@x.test
       mailbox ann@x.test
     """
-  expect_output(file, "rules cy@x.test CY+News@x.test cyril@x.test", 1, output)
+  expect run_on(file, "rules cy@x.test CY+News@x.test cyril@x.test") == printed(1, output)
 }
 
 test "the longest name wins, whether it's retired or not" with scenarios {
@@ -355,8 +320,11 @@ test "the longest name wins, whether it's retired or not" with scenarios {
     cy+home@x.test
       unknown cy+home@x.test
     """
-  names = ["ann+shop", "ann+shop+sale", "ann+shopping", "cy+work+urgent", "cy+home"]
-  expect_output(file, "rules {names.map(name => "{name}@x.test").join(" ")}", 1, output)
+  addresses = [
+    "ann+shop@x.test", "ann+shop+sale@x.test", "ann+shopping@x.test", "cy+work+urgent@x.test",
+    "cy+home@x.test",
+  ]
+  expect run_on(file, "rules {addresses.join(" ")}") == printed(1, output)
 }
 
 test "a retired name that's in use or isn't hosted is refused, with its line" with scenarios {
@@ -372,9 +340,7 @@ test "a retired name that's in use or isn't hosted is refused, with its line" wi
     ("retired cy@far.test\nmailbox ann@x.test", "line 2: far.test isn't declared as a domain"),
   )
 
-  scenarios.run(main, autostart: false, files: [("rules", "domain x.test\n{lines}\n")], () => {
-    expect run_command("rules ann@x.test") == refusal(message)
-  })
+  expect run_on("domain x.test\n{lines}\n", "rules ann@x.test") == refusal(message)
 }
 
 test "a list passes over a retired name, and the catchall gets no copy" with scenarios {
@@ -386,12 +352,8 @@ test "a list passes over a retired name, and the catchall gets no copy" with sce
     alias team@x.test -> cy@x.test, ann@x.test, Cy+team@x.test, cy@far.test
     catchall x.test -> boss@x.test
     """
-  expect_output(
-    file,
-    "rules team@x.test",
-    0,
-    "team@x.test\n  mailbox ann@x.test\n  remote cy@far.test",
-  )
+  expect run_on(file, "rules team@x.test")
+    == printed(0, "team@x.test\n  mailbox ann@x.test\n  remote cy@far.test")
 }
 
 test "a retired recipient fails, while a forward and a catchall pass over it" with scenarios {
@@ -411,7 +373,8 @@ test "a retired recipient fails, while a forward and a catchall pass over it" wi
     failed Cy@x.test
       unknown cy@x.test
     """
-  expect_plan(file, ["ann+bills@x.test", "Cy@x.test", "nobody@x.test"], 1, plan)
+  addresses = "ann+bills@x.test Cy@x.test nobody@x.test"
+  expect run_on(file, "--message rules {addresses}") == printed(1, plan)
 }
 
 test "a retired name isn't among a list's problems, and hides none of them" with scenarios {
@@ -431,13 +394,14 @@ test "a retired name isn't among a list's problems, and hides none of them" with
       loop alias help@x.test -> alias help@x.test
       unknown gone@x.test
     """
-  expect_plan(file, ["team+news@x.test", "dev@x.test"], 1, plan)
+  expect run_on(file, "--message rules team+news@x.test dev@x.test") == printed(1, plan)
 }
 
 test "a list that has only retired names left exits with 1" with scenarios {
   file = "domain x.test\nretired cy@x.test\nalias sales@x.test -> cy@x.test"
-  expect_output(file, "rules sales@x.test", 1, "sales@x.test\n  unknown cy@x.test")
-  expect_plan(file, ["sales@x.test"], 1, "failed sales@x.test\n  unknown cy@x.test")
+  expect run_on(file, "rules sales@x.test") == printed(1, "sales@x.test\n  unknown cy@x.test")
+  expect run_on(file, "--message rules sales@x.test")
+    == printed(1, "failed sales@x.test\n  unknown cy@x.test")
 }
 
 test "a sender's spelling doesn't replace a forward's remote target" with scenarios {
@@ -454,7 +418,7 @@ test "a sender's spelling doesn't replace a forward's remote target" with scenar
     mailbox ann@x.test
       for ann@x.test
     """
-  expect_plan(file, ["bo\u{17f}s@far.test", "ann@x.test"], 0, plan)
+  expect run_on(file, "--message rules bo\u{17f}s@far.test ann@x.test") == printed(0, plan)
 }
 
 test "the first recipient that comes through a rule spells a remote address" with scenarios {
@@ -476,15 +440,8 @@ test "the first recipient that comes through a rule spells a remote address" wit
     remote DEE@far.test
       for DEE@far.test
     """
-  expect_plan(
-    file,
-    [
-      "SAM@far.test", "sam@bücher.test", "DEE@far.test", "dee@far.test", "ann@x.test",
-      "team@x.test",
-    ],
-    0,
-    plan,
-  )
+  addresses = "SAM@far.test sam@bücher.test DEE@far.test dee@far.test ann@x.test team@x.test"
+  expect run_on(file, "--message rules {addresses}") == printed(0, plan)
 }
 
 test "a mailbox that forwards only to retired names gets its own mail" with scenarios {
@@ -506,7 +463,8 @@ test "a mailbox that forwards only to retired names gets its own mail" with scen
       for team+news@x.test tag news
       for dee@x.test
     """
-  expect_plan(file, ["team+news@x.test", "bob+bills@x.test", "dee@x.test"], 0, plan)
+  addresses = "team+news@x.test bob+bills@x.test dee@x.test"
+  expect run_on(file, "--message rules {addresses}") == printed(0, plan)
 }
 
 test "a catchall with only retired targets takes nothing, but an alias stays" with scenarios {
@@ -534,12 +492,8 @@ test "a catchall with only retired targets takes nothing, but an alias stays" wi
     bob@x.test
       unknown cy@x.test
     """
-  expect_output(
-    file,
-    "rules team@x.test Nobody+shop@x.test sales@x.test all@x.test bob@x.test",
-    1,
-    output,
-  )
+  addresses = "team@x.test Nobody+shop@x.test sales@x.test all@x.test bob@x.test"
+  expect run_on(file, "rules {addresses}") == printed(1, output)
 }
 
 test "a retired tag in a mailbox's own forward still keeps the copy" with scenarios {
@@ -560,7 +514,8 @@ test "a retired tag in a mailbox's own forward still keeps the copy" with scenar
     failed ann+shop@x.test
       unknown ann+shop@x.test
     """
-  expect_plan(file, ["ann+bills@x.test", "ann+shop@x.test", "team@x.test"], 1, plan)
+  addresses = "ann+bills@x.test ann+shop@x.test team@x.test"
+  expect run_on(file, "--message rules {addresses}") == printed(1, plan)
 }
 
 test "only a target that would be the mailbox itself keeps the copy" with scenarios {
@@ -580,7 +535,7 @@ test "only a target that would be the mailbox itself keeps the copy" with scenar
     remote bob@far.test
       for bob+news@x.test
     """
-  expect_plan(file, ["ann@x.test", "bob+news@x.test"], 0, plan)
+  expect run_on(file, "--message rules ann@x.test bob+news@x.test") == printed(0, plan)
 }
 
 test "an international domain is its xn-- form in a recipient" with scenarios {
@@ -608,12 +563,8 @@ test "an international domain is its xn-- form in a recipient" with scenarios {
     ann@ᏣᎳᎩ.com
       mailbox ann@xn--f9dt7l.com
     """
-  expect_output(
-    file,
-    "rules ann@۱۲۳.ir ann@کالا۲۴.com ann@مثال١.com ann@ශ්\u{200d}රී.lk ann@ᏣᎳᎩ.com",
-    0,
-    output,
-  )
+  addresses = "ann@۱۲۳.ir ann@کالا۲۴.com ann@مثال١.com ann@ශ්\u{200d}රී.lk ann@ᏣᎳᎩ.com"
+  expect run_on(file, "rules {addresses}") == printed(0, output)
 }
 
 test "an international domain is its xn-- form in a rule" with scenarios {
@@ -629,7 +580,7 @@ test "an international domain is its xn-- form in a rule" with scenarios {
     nobody@۱۲۳.ir
       unknown nobody@xn--embcd.ir
     """
-  expect_output(file, "rules ann+news@xn--embcd.ir nobody@۱۲۳.ir", 1, output)
+  expect run_on(file, "rules ann+news@xn--embcd.ir nobody@۱۲۳.ir") == printed(1, output)
 }
 
 test "a plan is never held as one text, whichever of its parts is long"
@@ -666,7 +617,7 @@ test "a forward that returns through an alias is a loop, as a catchall to itself
     who@y.test
       loop catchall y.test -> catchall y.test
     """
-  expect_output(file, "rules ann@x.test team@x.test who@y.test", 1, output)
+  expect run_on(file, "rules ann@x.test team@x.test who@y.test") == printed(1, output)
 }
 
 test "lapsed rules hide no loop or unknown name, and lose no tag" with scenarios {
@@ -696,7 +647,7 @@ test "lapsed rules hide no loop or unknown name, and lose no tag" with scenarios
       unknown gone@x.test
       unknown typo+a@x.test
     """
-  expect_plan(file, ["team+news@x.test", "dev@x.test"], 1, plan)
+  expect run_on(file, "--message rules team+news@x.test dev@x.test") == printed(1, plan)
 }
 
 test "a circle on which a copy is kept under a retired tag isn't a loop" with scenarios {
@@ -716,7 +667,7 @@ test "a circle on which a copy is kept under a retired tag isn't a loop" with sc
       for bob+news@x.test tag shop
       for ann@x.test tag shop
     """
-  expect_plan(file, ["bob+news@x.test", "ann@x.test"], 0, plan)
+  expect run_on(file, "--message rules bob+news@x.test ann@x.test") == printed(0, plan)
 }
 
 test "a second forward is refused, even if the first has lapsed" with scenarios {
@@ -728,9 +679,7 @@ test "a second forward is refused, even if the first has lapsed" with scenarios 
 
     forward Bob@x.test -> bob@far.test
     """
-  scenarios.run(main, autostart: false, files: [("rules", file)], () => {
-    expect run_command("rules bob@x.test") == refusal("line 6: bob@x.test already has a forward")
-  })
+  expect run_on(file, "rules bob@x.test") == refusal("line 6: bob@x.test already has a forward")
 }
 
 test "an untidy file is read, and a star in it is an ordinary name" with scenarios {
@@ -754,7 +703,8 @@ test "an untidy file is read, and a star in it is an ordinary name" with scenari
     Ann+x@sub.x.test
       remote Ann+x@sub.x.test
     """
-  expect_output(lines.join("\r\n"), "rules *@x.test dee@x.test Ann+x@sub.x.test", 1, output)
+  addresses = "*@x.test dee@x.test Ann+x@sub.x.test"
+  expect run_on(lines.join("\r\n"), "rules {addresses}") == printed(1, output)
 }
 
 test "an IP address is hosted in any spelling, but IPv4 isn't its IPv6 form" with scenarios {
@@ -772,12 +722,8 @@ test "an IP address is hosted in any spelling, but IPv4 isn't its IPv6 form" wit
     ann@[IPv6:::ffff:192.0.2.1]
       remote ann@[IPv6:::ffff:192.0.2.1]
     """
-  expect_output(
-    file,
-    "rules Ann+x@[192.0.2.1] ann@[ipv6:2001:db8:0:0:0:0:0:1] ann@[IPv6:::ffff:192.0.2.1]",
-    0,
-    output,
-  )
+  addresses = "Ann+x@[192.0.2.1] ann@[ipv6:2001:db8:0:0:0:0:0:1] ann@[IPv6:::ffff:192.0.2.1]"
+  expect run_on(file, "rules {addresses}") == printed(0, output)
 }
 
 test "a catchall takes a misspelled target and a near spelling, but no other case" with scenarios {
@@ -801,18 +747,14 @@ test "a catchall takes a misspelled target and a near spelling, but no other cas
     remote ann@home.test
       for ann+bills@x.test
     """
-  expect_plan(
-    file,
-    [
-      "JOSE\u{301}+CAFÉ@x.test",
-      "josé+café@x.test",
-      "STRAßE@x.test",
-      "STRASSE@x.test",
-      "ann+bills@x.test",
-    ],
-    0,
-    plan,
-  )
+  addresses = [
+    "JOSE\u{301}+CAFÉ@x.test",
+    "josé+café@x.test",
+    "STRAßE@x.test",
+    "STRASSE@x.test",
+    "ann+bills@x.test",
+  ]
+  expect run_on(file, "--message rules {addresses.join(" ")}") == printed(0, plan)
 }
 
 test "an empty rules file makes every address remote" with scenarios {
@@ -822,10 +764,6 @@ test "an empty rules file makes every address remote" with scenarios {
     remote sam@xn--embcd.BÜCHER.test
       for sam@xn--embcd.BÜCHER.test
     """
-  expect_plan(
-    "",
-    ["Ann+x@x.test", "sam@xn--embcd.BÜCHER.test", "sam@۱۲۳.xn--bcher-kva.test"],
-    0,
-    plan,
-  )
+  addresses = "Ann+x@x.test sam@xn--embcd.BÜCHER.test sam@۱۲۳.xn--bcher-kva.test"
+  expect run_on("", "--message rules {addresses}") == printed(0, plan)
 }
