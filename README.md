@@ -1,16 +1,32 @@
 # Recipient alias expander
 
-A Stet library, `recipients`, that tells a mail server where a message should go. It expands an
-address through aliases, forwards, plus addresses and catchalls into unique destinations, and tells
-a kept copy apart from a forwarding loop. It also plans a whole message, so that nobody gets it
-twice. A small command drives it.
+This is a Stet library, `recipients`, for people who build mail servers. Given an address and the
+administrator's rules, it says where the message should go, with each destination once. It follows
+aliases, forwards, plus addresses and catchalls, and it tells a mailbox that keeps a copy apart from
+a forwarding loop. It can also plan a message that has several recipients, so that nobody gets it
+twice. A small command lets you try it on a file of rules.
 
 ## The command
+
+The file example.rules, at the top of this project, has these rules:
+
+    domain   example.com
+    mailbox  ann@example.com
+    mailbox  bob@example.com
+    forward  ann@example.com  -> ann@example.com, ann@home.example  # keeps a copy
+    alias    team@example.com -> ann@example.com, bob@example.com, bob+team@example.com
+    catchall example.com      -> bob@example.com
+
+    # A mistake: these two only pass mail to each other.
+    alias    help@example.com    -> support@example.com
+    alias    support@example.com -> help@example.com
+
+Build the command there, and give it that file and some addresses.
 
     stet build
     tmp/main example.rules team+news@example.com help@example.com
 
-prints
+It prints each address, followed by what becomes of its mail.
 
     team+news@example.com
       mailbox bob@example.com
@@ -19,16 +35,16 @@ prints
     help@example.com
       loop alias help@example.com -> alias support@example.com -> alias help@example.com
 
-A name at a hosted domain that no rule takes is printed as `unknown ADDRESS`. The exit code is 0 if
-all the mail can be delivered, 1 after a loop or an unknown name, 2 for a bad rules file, address or
+A `mailbox` is on this server, and a `remote` address is on another. A name at a hosted domain that
+no rule takes is printed as `unknown ADDRESS`. The exit code is 0 if all the mail can be delivered,
+and 1 after a loop or an unknown name, as it is here. It's 2 for a bad rules file, address or
 command line, and 3 if output was lost.
 
-With `--message`, the addresses are the recipients of one message, and the command prints its
-[plan](#a-messages-plan). The exit codes are the same.
+With `--message`, the addresses are the recipients of one message. The exit codes are the same.
 
     tmp/main --message example.rules team+news@example.com ann+receipts@example.com help@example.com
 
-prints
+The command then prints the message's [plan](#a-messages-plan), which has each destination once.
 
     mailbox bob@example.com
       for team+news@example.com tag news
@@ -43,16 +59,36 @@ prints
 
 ## The library
 
-In your own project, add this one's recipients/ folder with `stet add DIR mail/recipients`.
+To try the library in a new project, run these lines at the top of this one. In a project that you
+already have, you only need `stet add`, with the path of the folder recipients/.
+
+    library=$PWD/recipients
+    cd "$(mktemp -d)"
+    stet new server tool empty
+    cd server
+    stet add "$library" mail/recipients
+
+Put this in src/main.stet, and run it with `stet run`.
 
 ```stet
-import io
-import mail/recipients { Address }
+import mail/recipients { Address, Rules }
 import mail/recipients/rules_file
 
+const rules_text = """
+  domain  example.com
+  mailbox ann@example.com
+  alias   team@example.com -> ann@example.com, bob@far.example
+  """
+
 fn main() {
-  rules = rules_file.parse(io.read_text("example.rules"))
-  address = Address.parse("team+news@example.com") else panic("this address is valid")
+  rules = rules_file.parse(rules_text)
+  team = Address.parse("team+news@example.com") else panic("this address is valid")
+  typo = Address.parse("anm@example.com") else panic("this address is valid")
+  show_destinations(rules, team)
+  deliver(rules, [team, typo])
+}
+
+fn show_destinations(rules: Rules, address: Address) {
   for destination in recipients.expand(rules, address) {
     match destination {
       :mailbox(name) => Console.print("store it for {name}")
@@ -60,20 +96,8 @@ fn main() {
     }
   }
 }
-```
 
-- `expand` fails with `Incomplete` if any route meets a loop or an unknown name. The failure's
-  `expansion` has the `loops`, the `unknown` names and the `destinations` that can still be reached.
-- `expand_partial` returns that expansion without failing, for a server that delivers what it can.
-- If your rules aren't in a file, use `Rules.new()` and its `add_domain`, `add_mailbox`,
-  `add_forward`, `add_alias`, `add_catchall` and `add_retired`. Add a domain before its rules, and a
-  mailbox before its forward.
-
-For a whole message, `plan_message` takes all of its recipients and returns their `Plan`. It never
-fails, so look at `failures`. No recipients give an empty plan.
-
-```stet
-fn deliver(rules: recipients.Rules, addresses: [Address]) {
+fn deliver(rules: Rules, addresses: [Address]) {
   plan = recipients.plan_message(rules, addresses)
   for delivery in plan.deliveries {
     Console.print("send one copy to {delivery.destination}")
@@ -89,18 +113,49 @@ fn deliver(rules: recipients.Rules, addresses: [Address]) {
 }
 ```
 
-- A failure also has the recipient's `loops` and `unknown` names.
+It prints the destinations of one address, and then the plan for a message to two.
+
+    store it for ann@example.com
+    relay it to bob@far.example
+    send one copy to mailbox ann@example.com
+      if that bounces, tell the sender about team+news@example.com
+      it's tagged news
+    send one copy to remote bob@far.example
+      if that bounces, tell the sender about team+news@example.com
+    all of anm@example.com failed
+
+There are four ways to ask where mail goes:
+
+- `expand` returns one address's destinations. It fails with `Incomplete` if any route meets a loop
+  or an unknown name. The failure's `expansion` has the `loops`, the `unknown` names and the
+  `destinations` that can still be reached.
+- `expand_partial` returns that expansion without failing, for a server that delivers what it can.
+- `plan_message` takes all of a message's recipients, and returns their `Plan`. It never fails, so
+  look at `failures`, each of which has its recipient's `loops` and `unknown` names. No recipients
+  give an empty plan.
+- `Rules.lookup` returns just the first `Step` that an address's mail takes, which says
+  [which rule applies](#which-rule-applies). That's an alias, a forward or a catchall, or else a
+  mailbox, a remote address, or an unknown or retired name. It doesn't follow the rule, so it can't
+  tell you that the mail will arrive.
+
+If your rules aren't in a file, use `Rules.new()` and its `add_domain`, `add_mailbox`,
+`add_forward`, `add_alias`, `add_catchall` and `add_retired`. Add a domain before its rules, and a
+mailbox before its forward.
+
+Keep these in mind when you use a plan:
+
 - An arrival's `recipient` and `tag` are `Frozen`, so that a plan has one copy of each. To compare
   one, use its `.value`.
-- **Limit a message's recipients** before you plan it. A plan grows with recipients times
-  destinations, and each tag on a list's name is another recipient.
+- **Limit a message's recipients** before you plan it, since the library doesn't. A plan grows with
+  recipients times destinations, and each tag on a list's name is another recipient.
 - **The sender chooses a tag,** and it can have `/` and `..` in it. Check it before you use it as a
   folder's name.
 
 ## The rules file
 
-One rule on each line, in any order. Lines end with LF or CR LF. Commas or spaces separate targets,
-and a word that begins with `#` starts a comment.
+A rules file has one rule on each line, in any order. Lines end with LF or CR LF. The addresses
+after `->` are the rule's targets, and commas or spaces separate them. A word that begins with `#`
+starts a comment.
 
     domain   example.com                                            # hosted here
     mailbox  ann@example.com                                        # a real mailbox
@@ -112,6 +167,18 @@ and a word that begins with `#` starts a comment.
 The file is refused, with a line number, if a rule's domain isn't declared, a forward has no
 mailbox, a name is more than one of a mailbox, an alias and retired, a forward, alias or catchall is
 given twice, or one has no targets.
+
+Some mistakes aren't refused:
+
+- **A file that's empty or cut short can be accepted.** An empty one makes every address remote. If
+  the last target is cut to `ann@example.co`, the mail is relayed there.
+- **A catchall takes a rule's misspelled target,** with no warning. With `forward ann -> anm` and a
+  catchall that sends to Bob, Bob gets all of Ann's mail.
+- **`*` is an ordinary name.** `alias *@example.com -> ann@example.com` is accepted, but it isn't a
+  catchall, and other names stay unknown.
+
+On this page, a short form such as `forward ann -> anm` leaves out `@example.com`. A real file needs
+the whole addresses.
 
 ## Which rule applies
 
@@ -146,8 +213,8 @@ Two of these rules can cost someone mail:
 
 ## Retired names
 
-When Cy leaves, replace her `mailbox` line, and any `forward` of hers, with `retired cy@example.com`.
-The lists that name her needn't change.
+When Cy leaves, replace her `mailbox` line, and any `forward` of hers, with `retired
+cy@example.com`. The lists that name her needn't change.
 
 - Mail sent straight to her is **unknown**, even where there's a catchall. It's shown tag and all,
   as in `unknown cy+news@example.com`, and a plan lists that recipient as `failed`.
@@ -197,7 +264,7 @@ loops and unknown names, even if another recipient has them too.
 The proofs begin once the text has been read. Turning text into an address or a rule is only
 tested, and so is which spellings count as the same name or the same destination.
 
-Proved about the rules:
+This is proved about the rules:
 
 - Each `add_…` call is accepted exactly when it should be: the domain is hosted, there are targets,
   a forward has a mailbox, and no other rule is in the way. It then adds that one rule and keeps all
@@ -210,7 +277,7 @@ Proved about the rules:
 - A mailbox that forwards only to retired names gets its own mail, and a catchall that sends only to
   retired names takes none. No other rule lapses.
 
-Proved about one address:
+This is proved about one address:
 
 - The destinations and unknown names are exactly those that the rules lead to, and no destination
   appears twice.
@@ -228,7 +295,7 @@ Proved about one address:
 - An address's own tag is all that follows the longest known name and a `+`. It has none if that's
   empty or the name is retired. Which tag reaches a mailbox is only tested.
 
-Proved about a message:
+This is proved about a message:
 
 - It reaches exactly the destinations that its recipients would reach one by one, each once. A tag
   that's carried along never changes who gets it.
@@ -241,30 +308,37 @@ Proved about a message:
 - Each recipient is either under a destination or `failed`, and never both. A `partial` one is under
   its destinations and among the failures.
 
-Proved for any input at all: nothing in the library panics, and `Address.parse`, `expand`,
-`expand_partial` and `plan_message` always end. So your own program can say `must not panic` and
-`must terminate`. `stet add` mentions 2 loops that may not terminate, but both are proved to end.
+For any input at all, it's proved that nothing in the library panics, and that `Address.parse`,
+`expand`, `expand_partial` and `plan_message` always end. So your own program can say
+`must not panic` and `must terminate`. `stet add` mentions 3 loops that may not terminate, but all
+three are proved to end.
 
 No proof covers running out of memory or says how long a call takes, and all of them trust the
 claims of Stet's own libraries.
 
-Only tested:
+These things are only tested:
 
-- Which text is an address, which spellings count as the same, and that a printed name reads back
-  as itself.
-- That a valid international domain is its `xn--` form, and that no invisible or variant character
-  makes a hosted domain into another. Every script's letters and digits are tried.
-- Where a line of the rules file ends, reading it as a rule or a comment, and that a good file is
-  accepted in any order.
-- Which reason and line number a refusal gives.
-- The order of the results, which spelling of a remote address is passed on, and that an unknown
-  name is listed once. These are compared with a slow model on random rules.
-- The order of a plan, how a tag is carried and replaced, which route decides it, and that a remote
-  address has none. These are compared with the same model, which tries every route.
-- That retired targets change no tag and no order. Random rules are compared with the model, and
-  with the same rules once those targets, or the rules that have lapsed, are struck out.
-- The command, which is also run on chains, loops and lists of 100,000 addresses, and on messages
-  with 10,000 recipients, or ten that each lead to 100,000 mailboxes.
-- That a tag isn't copied for each destination, and that the command prints a plan in pieces.
-  `slow/long_tags.sh`, which is run by hand, checks that long tags take at most twice the memory.
-- That a project which adds the library passes its own proofs.
+- Tests check which text is an address, which spellings count as the same, and that a printed name
+  reads back as itself.
+- They check that a valid international domain is its `xn--` form, and that no invisible or variant
+  character makes a hosted domain into another. Every script's letters and digits are tried.
+- They check where a line of the rules file ends, how it's read as a rule or a comment, and that a
+  good file is accepted in any order. They also check the reason and line number of a refusal.
+- A slow model, which tries every route, is compared with the library on random rules. That checks
+  the order of the results, which spelling of a remote address is passed on, and that an unknown
+  name is listed once.
+- The same model checks the order of a plan, how a tag is carried and replaced, which route decides
+  it, and that a remote address has none.
+- To check that retired targets change no tag and no order, random rules are also compared with the
+  same rules once those targets, or the rules that have lapsed, are struck out.
+- The command is tested on its output and exit codes. It's also run on chains, loops and lists of
+  100,000 addresses, and on messages with 10,000 recipients, or ten that each lead to 100,000
+  mailboxes.
+- Tests check that a tag isn't copied for each destination, and that the command prints a plan in
+  pieces. `slow/long_tags.sh`, which is run by hand, checks that long tags on a large list take at
+  most twice the memory of short ones.
+- A script adds the library to a new project, which has to pass its own proofs.
+
+To run the proofs and the tests, use `stet prove --thorough` and `stet test --thorough --scripts`.
+[NOTES.md](NOTES.md) has the rules that must always hold and some finer points, and
+[recipients/AGENTS.md](recipients/AGENTS.md) has a map of the files.
