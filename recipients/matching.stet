@@ -63,11 +63,9 @@ fn Rules.is_own_address(self, owner: Name, target: Name) -> Bool {
   plus = owner.local.size
   if target.local.size == plus { return true }
   if target.local[plus] != '+' or @is_in_use(target) { return false }
-  for at in plus + 1..target.local.size {
+  for at in reverse plus + 1..target.local.size {
     invariant every known, _ in @names {
-      if @has_mailbox_or_alias(known) and is_meant_for(target, known) {
-        not (plus < known.local.size < at)
-      }
+      if @has_mailbox_or_alias(known) and is_meant_for(target, known) { known.local.size < at }
     }
 
     if target.local[at] == '+' and @is_in_use(target.before_plus(at)) { return false }

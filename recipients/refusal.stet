@@ -1,7 +1,7 @@
-// Why a rule can't be added, and how that's put to the administrator.
+// The reasons for refusing a rule, and their messages for the administrator.
 part of rules
 
-// A rule that's refused changes nothing.
+// Why a rule can't be added. A rule that's refused changes nothing.
 pub type Refusal =
   | not_hosted(Domain)
   | not_a_mailbox(Name)

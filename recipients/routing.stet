@@ -99,6 +99,7 @@ internal fn Router.follow(edit self, step: Step) -> Onward {
   Onward { hops, keeps_copy }
 }
 
+// Like `Rules.lookup`, but looks at each rule's targets only once.
 fn Router.lookup(edit self, address: Address) -> Step {
   claim identical(@rules, old @rules)
   claim result == @rules.lookup(address)

@@ -8,6 +8,7 @@ type Reached = Map<Step, Str?>
 // steps that it just passes mail to. A mailbox that keeps a copy has none, so no circle through it
 // counts as a loop.
 type Walk { rules: read Rules, steps: Reached, passes_to: List<List<Int>> }
+  // The search for circles requires this. As a claim, it would be tested again at run time.
   where passes_to.all(positions => positions.all(at => 0 <= at < passes_to.size))
   claim @passes_to.size == @steps.size
   claim every step, _ in @steps { @rules.can_occur(step) }
